@@ -1,0 +1,3 @@
+# The Afterimage Cage
+
+A terminal game, in which you fly a bird on a spinning optical toy. SPEC.md describes it.

@@ -1,0 +1,65 @@
+// Makes a card from a drawing in text, which has a character for each cell:
+//
+//   .  nothing          =  a branch, on the garden side          #  iron, on the cage side
+//
+// Any other character marks the path of the streams that name it.
+import ./card { Card, Rhythm, Scene, Side, always_inked, never_inked }
+import ./grid { Cell, columns, rows }
+
+pub type Flow = left | right | up | down
+
+// A procession of things that are `length` cells long, and pass a point once in `period` turns.
+// They move a cell at each turn, and are only seen in the cells that have one of their `marks`.
+pub data Stream { marks: Text, side: Side, flow: Flow, length: u8, period: u8 }
+  where 0 < length < period
+
+// The drawings are part of the program, so a mistake in one panics while it's being built.
+pub fn to_card(drawing: Str, streams: [Stream]) -> Card {
+  lines = drawing.lines()
+  if lines.size != rows or lines.any(line => line.size != columns) {
+    panic("a drawing has to be {columns} by {rows}")
+  }
+
+  blank: Scene = [[never_inked; columns]; rows]
+  var painted = Card { garden: blank, cage: blank }
+  for y in 0..rows {
+    for x in 0..columns {
+      paint_mark(edit painted, Cell { x, y }, lines[y][x], streams)
+    }
+  }
+
+  painted
+}
+
+fn paint_mark(edit painted: Card, cell: Cell, mark: u8, streams: [Stream]) {
+  match mark {
+    '.' => {}
+    '=' => paint(edit painted, :garden, cell, always_inked)
+    '#' => paint(edit painted, :cage, cell, always_inked)
+    else => {
+      passing = streams.filter(stream => stream.marks.bytes.has(mark))
+      if passing.is_empty() { panic("no stream has the mark {Char(mark)}") }
+      for stream in passing {
+        paint(edit painted, stream.side, cell, stream.rhythm_at(cell))
+      }
+    }
+  }
+}
+
+fn paint(edit painted: Card, side: Side, cell: Cell, rhythm: Rhythm) {
+  match side {
+    :garden => painted.garden[cell.y][cell.x] = rhythm
+    :cage => painted.cage[cell.y][cell.x] = rhythm
+  }
+}
+
+fn Stream.rhythm_at(self, cell: Cell) -> Rhythm {
+  distance = match @flow {
+    :left => -cell.x
+    :right => cell.x
+    :up => -cell.y
+    :down => cell.y
+  }
+
+  Rhythm { start: u8(distance.floor_mod(Int(@period))), length: @length, period: @period }
+}

@@ -1,0 +1,31 @@
+import ./samples { card_with, row_text }
+
+fn picture(line: Str, frame: Int) -> Text {
+  painted = card_with([line])
+  row_text(0, line.size, cell => painted.shows(frame, cell))
+}
+
+test "the card shows its two sides in turn" {
+  expect picture("==.##", each(-2, 0, 2)) == "xx..."
+  expect picture("==.##", each(-1, 1, 3)) == "...xx"
+}
+
+test "a stream moves one cell at each turn, the way that it flows" {
+  expect picture(">>>>>>>>", 2) == "xx....xx"
+  expect picture(">>>>>>>>", 4) == ".xx....x"
+  expect picture("<<<<<<<<", 0) == "xx....xx"
+  expect picture("<<<<<<<<", 2) == "x....xx."
+}
+
+test "streams rise and fall" {
+  painted = card_with(["^v", "^v", "^v", "^v"])
+  expect painted.shows(6, Cell { x: 0, y: 3 }) and painted.shows(8, Cell { x: 0, y: 2 })
+  expect not painted.shows(3, Cell { x: 1, y: 2 }) and painted.shows(5, Cell { x: 1, y: 2 })
+}
+
+test "a stream is only seen on its own path" { expect picture(">.....>.", 2) == "x.....x." }
+
+test "one cell can be on a path on each side" {
+  expect picture("+", each(0, 1, 2, 3)) == "x"
+  expect picture("+", each(4, 5)) == "."
+}
