@@ -1,22 +1,26 @@
 // What the screen shows, and what each key does.
 import extra/term_ui as ui
 import extra/tui { Frame, Style }
-import ./deck
+import ./eye { Eye, Spin, max_spin, min_spin }
 import ./grid { Cell, columns, rows }
 
 const frame_time = 100ms
 
+pub data Toy { eye: Eye, dial: Spin }
+
 // This runs again after every key or timer, so it only changes the state inside a handler.
-pub fn show(edit frame: Int) {
-  if ui.every("frame", frame_time) { frame += 1 }
+pub fn show(edit toy: Toy) {
+  if ui.every("frame", frame_time) { toy.eye.advance(toy.dial) }
+  if ui.is_pressed(:char('z')) { toy.dial = max(toy.dial - 2, min_spin) }
+  if ui.is_pressed(:char('x')) { toy.dial = min(toy.dial + 2, max_spin) }
   if ui.is_pressed(:char('q')) { ui.quit() }
-  ui.canvas((edit screen) => draw_picture(edit screen, frame))
+  ui.canvas((edit screen) => draw_scene(edit screen, toy.eye))
 }
 
-fn draw_picture(edit screen: Frame, frame: Int) {
+fn draw_scene(edit screen: Frame, seen: Eye) {
   for y in 0..rows {
     for x in 0..columns {
-      if deck.passing_twig.shows(frame, Cell { x, y }) { screen.put(2 * x, y, "██", Style {}) }
+      if seen.is_solid(Cell { x, y }) { screen.put(2 * x, y, "██", Style {}) }
     }
   }
 }

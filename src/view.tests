@@ -1,9 +1,15 @@
 // A Session runs the view with no terminal.
+import ./deck
 
-test "the screen shows the next picture at each beat" {
-  var frame = 0, session = ui.Session.new((80, 24))
-  first = session.render((edit provider) => with ui.View = edit provider { show(edit frame) })
-  session.advance(frame_time)
-  _ = session.render((edit provider) => with ui.View = edit provider { show(edit frame) })
-  expect first.text().contains("██") and frame == 1
+test "x speeds the card up until the twigs make a bridge" {
+  var toy = Toy { eye: Eye.new(deck.passing_twig, 2), dial: 2 }, session = ui.Session.new((80, 24))
+  session.send_keys("xxxx")
+  for beat in 0..20 {
+    frame = session.render((edit provider) => with ui.View = edit provider { show(edit toy) })
+    if beat == 0 or beat == 19 {
+      expect frame.text().contains("██".repeat(columns)) == (beat == 19)
+    }
+
+    session.advance(frame_time)
+  }
 }
