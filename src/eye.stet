@@ -1,5 +1,5 @@
 // What lingers in the eye, which is also what's solid.
-import ./card { Card }
+import ./card { Card, Side }
 import ./grid { Cell }
 
 // A spin is measured by how many pictures it leaves in the eye. Even the slowest leaves one of each
@@ -8,33 +8,84 @@ pub const min_spin = 2
 pub const max_spin = 16
 pub type Spin = Int where min_spin <= it <= max_spin
 
-// The card's pictures follow from the frame's number, so none has to be stored.
-pub type Eye { pub readonly card: Frozen<Card>, pub readonly frame: Size, pub readonly spin: Spin }
+// A cell is in the warning shade for its last this many frames.
+pub const warning_frames = 4
+
+// The card's pictures follow from the frame's number, so none has to be stored. `spins` has the
+// spin now and at each frame of the warning time. Those are settled, whatever the player does next,
+// which is how the eye knows exactly what's about to vanish.
+pub type Eye {
+  pub readonly card: Frozen<Card>,
+  pub readonly frame: Size,
+  pub readonly spins: [Spin; warning_frames + 1],
+}
+
+// How a cell looks. `age` is how many frames ago it was last inked.
+pub type Look = clear | lasting(side: Side, age: Size) | vanishing
 
 pub fn Eye.new(take painted: Card, spin: Spin) -> Eye {
-  Eye { card: Frozen.of(painted), frame: 0, spin }
+  Eye { card: Frozen.of(painted), frame: 0, spins: [spin; warning_frames + 1] }
 }
 
-// Moves on a frame, and brings the spin a step closer to `wanted`. With only one more picture at a
-// time, none that has vanished can come back.
+pub fn Eye.spin(self) -> Spin { @spins[0] }
+
+// Moves on a frame, and settles one more spin, a step closer to `wanted`. With only one more
+// picture at a time, none that has vanished can come back.
 pub fn Eye.advance(edit self, wanted: Spin) {
   claim @frame == old @frame + 1 and identical(@card, old @card)
-  claim @spin == old @spin + (wanted - old @spin).sign()
+  claim every ahead in 0..warning_frames { @spins[ahead] == (old @spins)[ahead + 1] }
+  claim @spins[warning_frames]
+    == (old @spins)[warning_frames] + (wanted - (old @spins)[warning_frames]).sign()
 
   @frame += 1
-  @spin += (wanted - @spin).sign()
+  for ahead in 0..warning_frames { @spins[ahead] = @spins[ahead + 1] }
+  @spins[warning_frames] += (wanted - @spins[warning_frames]).sign()
 }
 
-// Returns how many frames ago the newest lingering picture with ink in this cell was shown.
-pub fn Eye.age_of(self, cell: Cell) -> Size? {
-  // **The solid scene is the union of the most recent frames.**
-  claim (result is not none) == any age in 0..@spin { @card.shows(@frame - age, cell) }
+pub fn Eye.is_solid(self, cell: Cell) -> Bool {
+  // **The solid scene is the union of the most recent frames,** as many as the spin says.
+  claim result == any age in 0..@spin() { @card.shows(@frame - age, cell) }
 
-  for age in 0..@spin {
-    if @card.shows(@frame - age, cell) { return age }
+  @age_after(0, cell) is not none
+}
+
+pub fn Eye.look(self, cell: Cell) -> Look {
+  // **Anything solid is visible,** and nothing else is.
+  claim (result is not :clear) == @is_solid(cell)
+
+  age = @age_after(0, cell) else return :clear
+  for ahead in 1..=warning_frames {
+    if @age_after(ahead, cell) is none { return :vanishing }
+  }
+
+  :lasting(card.side_at(@frame - age), age)
+}
+
+// Returns the age of the newest picture with ink in this cell, among those that will be lingering
+// `ahead` frames from now.
+fn Eye.age_after(self, ahead: Size, cell: Cell) -> Size? {
+  require ahead <= warning_frames
+
+  claim (result is not none)
+    == any age in 0..@spins[ahead] { @card.shows(@frame + ahead - age, cell) }
+
+  for age in 0..@spins[ahead] {
+    if @card.shows(@frame + ahead - age, cell) { return age }
   }
 
   none
 }
 
-pub fn Eye.is_solid(self, cell: Cell) -> Bool { @age_of(cell) is not none }
+// **Nothing vanishes without a warning,** whatever spins the player asks for, and no warning is a
+// false alarm. This watches a cell through the warning time. It's only here for its claim.
+pub fn warning_is_exact(start: Eye, cell: Cell, wishes: [Spin; warning_frames]) -> Bool {
+  claim result
+
+  var later = copy start, has_vanished = false
+  for wanted in wishes {
+    later.advance(wanted)
+    if not later.is_solid(cell) { has_vanished = true }
+  }
+
+  (start.look(cell) is :vanishing) == (start.is_solid(cell) and has_vanished)
+}

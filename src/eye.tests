@@ -39,8 +39,33 @@ test "what's solid matches a stack of the last pictures" (first: Spin, wishes: L
   for wanted in wishes {
     eye.advance(wanted)
     stack.push(eye.frame)
-    expect stack.size >= eye.spin  // Otherwise a picture has come back.
-    stack.remove_range(0, stack.size - eye.spin)
+    expect stack.size >= eye.spin()  // Otherwise a picture has come back.
+    stack.remove_range(0, stack.size - eye.spin())
     expect solid_row(eye) == row_text(0, 12, cell => stack.any(shown => painted.shows(shown, cell)))
   }
+}
+
+fn warned_row(eye: Eye) -> Text { row_text(0, 12, cell => eye.look(cell) is :vanishing) }
+
+test "the tail of a smear has a warning, and a whole bridge has none" {
+  expect warned_row(twigs_at(6)) == "...xx....xx."
+  expect warned_row(twigs_at(10)) == "............"
+}
+
+test "slowing down gives a bridge the whole warning before it breaks" {
+  var eye = twigs_at(10)
+  for _ in 0..warning_frames {
+    eye.advance(min_spin)
+    expect solid_row(eye) == "xxxxxxxxxxxx"
+  }
+
+  eye.advance(min_spin)
+  expect eye.spin() == 9 and solid_row(eye) == "xxx.xxxxx.xx"
+}
+
+test "a cell looks like the newest picture that inked it" {
+  eye = Eye.new(card_with(["=#."]), max_spin)
+  expect eye.look(Cell { x: 0, y: 0 }) == :lasting(:garden, 0)
+  expect eye.look(Cell { x: 1, y: 0 }) == :lasting(:cage, 1)
+  expect eye.look(Cell { x: 2, y: 0 }) == :clear
 }

@@ -20,7 +20,11 @@ pub fn show(edit toy: Toy) {
 fn draw_scene(edit screen: Frame, seen: Eye) {
   for y in 0..rows {
     for x in 0..columns {
-      if seen.is_solid(Cell { x, y }) { screen.put(2 * x, y, "██", Style {}) }
+      match seen.look(Cell { x, y }) {
+        :clear => {}
+        :lasting(_, _) => screen.put(2 * x, y, "██", Style {})
+        :vanishing => screen.put(2 * x, y, "░░", Style { color: :yellow })
+      }
     }
   }
 }
