@@ -7,3 +7,19 @@ pub type Column = Int where 0 <= it < columns
 pub type Row = Int where 0 <= it < rows
 
 pub data Cell { x: Column, y: Row }
+
+pub table Direction | dx: Int | dy: Int {
+  left              | -1      | 0
+  right             | 1       | 0
+  up                | 0       | -1
+  down              | 0       | 1
+}
+
+// Returns none at the card's edge.
+pub fn Cell.neighbor(self, direction: Direction) -> Cell? {
+  claim if result is some(next) { are_adjacent(self, next) }
+
+  Cell { x: try Column.of(@x + direction.dx), y: try Row.of(@y + direction.dy) }
+}
+
+pub spec fn are_adjacent(a: Cell, b: Cell) -> Bool { (a.x - b.x).abs() + (a.y - b.y).abs() == 1 }

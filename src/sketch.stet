@@ -4,13 +4,11 @@
 //
 // Any other character marks the path of the streams that name it.
 import ./card { Card, Rhythm, Scene, Side, always_inked, never_inked }
-import ./grid { Cell, columns, rows }
-
-pub type Flow = left | right | up | down
+import ./grid { Cell, Direction, columns, rows }
 
 // A procession of things that are `length` cells long, and pass a point once in `period` turns.
 // They move a cell at each turn, and are only seen in the cells that have one of their `marks`.
-pub data Stream { marks: Text, side: Side, flow: Flow, length: u8, period: u8 }
+pub data Stream { marks: Text, side: Side, flow: Direction, length: u8, period: u8 }
   where 0 < length < period
 
 // The drawings are part of the program, so a mistake in one panics while it's being built.
@@ -54,12 +52,6 @@ fn paint(edit painted: Card, side: Side, cell: Cell, rhythm: Rhythm) {
 }
 
 fn Stream.rhythm_at(self, cell: Cell) -> Rhythm {
-  distance = match @flow {
-    :left => -cell.x
-    :right => cell.x
-    :up => -cell.y
-    :down => cell.y
-  }
-
+  distance = cell.x * @flow.dx + cell.y * @flow.dy
   Rhythm { start: u8(distance.floor_mod(Int(@period))), length: @length, period: @period }
 }
