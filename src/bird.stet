@@ -61,18 +61,19 @@ pub fn Bird.fly(edit self, before: Eye, now: Eye) -> Mishap? {
 
   // **No passing through.** Every cell that it enters is clear, and so is the one where it ends up.
   claim has_entered_only_clear_cells(@trail, now)
-  claim result == :caged or not now.is_solid(@cell())
+  claim result is not none or not now.is_solid(@cell())
+
+  // A mishap comes before any move, so it can't cost a seed that the bird had reached.
+  claim result is none or @trail.size == 1
 
   @trail = [@cell()]
-  if now.is_solid(@cell()) and not @escape(before, now) { return :caged }
   @start_flap()
+  if drift(@arc) == :down and @cell().neighbor(:down) is none { return :fell }
+  if now.is_solid(@cell()) and not @escape(before, now) { return :caged }
 
   // It goes sideways once in a turn, and so keeps pace with the scenery.
   if @is_moving and card.side_at(now.frame) is :garden { @move_forward(now) }
-  if drift(@arc) is some(direction) {
-    if direction is :down and @cell().neighbor(:down) is none { return :fell }
-    _ = @step(direction, now)
-  }
+  if drift(@arc) is some(direction) { _ = @step(direction, now) }
 
   @arc = min(@arc + 1, arc_end)
   if not @is_rising() and @is_perched(now) { (@arc, @flaps) = (arc_at_ledge, max_flaps) }

@@ -1,21 +1,21 @@
 // The cards that come with the toy. sketch.stet explains the drawings.
 import ./sketch { Stream }
 
-pub const passing_twig = sketch.to_card(
+pub const passing_twig = sketch.to_layout(
   """
     ......................................
     ......................................
     ......................................
     ......................................
     ......................................
-    ......................................
+    ..o.........o............o............
     ......<<<<<<<<<<<<<<<<<<<<<<<<<<......
     =====...........................======
     ==..................................==
     =....................................=
     =...............................===..=
     =....................................=
-    =....................................=
+    =.@.........o............o.........o.=
     ======>>>>>>>>>>>>>>>>>>>>>>>>>>======
     =====............................=====
     ===................................===

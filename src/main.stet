@@ -18,7 +18,7 @@ const time_to_stop = 5s
 
 // Takes over the terminal, runs the view until it ends, and then puts the terminal back.
 fn run_on_screen() -> ui.Ending {
-  var toy = view.Toy { eye: Eye.new(deck.passing_twig, 2), dial: 2 }
+  var toy = view.Toy { eye: Eye.new(deck.passing_twig.card, 2), dial: 2 }
   (ending, received) = terminal.full_screen(time_to_stop, screen => with ScreenIo = screen.io() {
     ui.run(edit toy, (edit draft, edit provider) => with ui.View = edit provider {
       view.show(edit draft)

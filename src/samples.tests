@@ -1,11 +1,12 @@
 // Small cards for tests.
 import ./card { Card }
 import ./grid { Cell, columns, rows }
+import ./round { Layout }
 import ./sketch { Stream }
 
 // Twigs are marked by the way that they move, and so are bars: { and } sweep, and v slides down.
 const streams: List<Stream> = [
-  Stream { marks: ">+", side: :garden, flow: :right, length: 2, period: 6 },
+  Stream { marks: ">+*", side: :garden, flow: :right, length: 2, period: 6 },
   Stream { marks: "<", side: :garden, flow: :left, length: 2, period: 6 },
   Stream { marks: "^", side: :garden, flow: :up, length: 1, period: 6 },
   Stream { marks: "\{", side: :cage, flow: :left, length: 1, period: 12 },
@@ -13,10 +14,17 @@ const streams: List<Stream> = [
   Stream { marks: "v+", side: :cage, flow: :down, length: 2, period: 6 },
 ]
 
-// Returns a card with these lines in its top left corner, and nothing else.
-pub fn card_with(corner: [Str]) -> Card {
+// Lays out a card with these lines in its top left corner, and nothing else.
+pub fn layout_with(corner: [Str]) -> Layout {
   lines = List.filled_by(rows, y => (corner.get(y) else "").pad_end(columns, '.'))
-  sketch.to_card(lines.join("\n"), streams)
+  sketch.to_layout(lines.join("\n"), streams)
+}
+
+// The same for lines that have no nest. It goes out of the way, at the end of the first one.
+pub fn card_with(corner: [Str]) -> Card {
+  var lines: List<Text> = [(corner.first() else "").pad_end(columns - 1, '.') + "@"]
+  for y in 1..corner.size { lines.push(corner[y]) }
+  layout_with(lines).card
 }
 
 // Draws the start of a row, with an x for each cell that passes the test.

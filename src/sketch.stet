@@ -1,10 +1,12 @@
-// Makes a card from a drawing in text, which has a character for each cell:
+// Lays out a card from a drawing in text, which has a character for each cell:
 //
-//   .  nothing          =  a branch, on the garden side          #  iron, on the cage side
+//   .  nothing      =  a branch, on the garden side      #  iron, on the cage side
+//   @  the nest     o  a seed
 //
-// Any other character marks the path of the streams that name it.
+// Any other character marks the path of the streams that name it, and * also puts a seed there.
 import ./card { Card, Rhythm, Scene, Side, always_inked, never_inked }
 import ./grid { Cell, Direction, columns, rows }
+import ./round { Layout }
 
 // A procession of things that are `length` cells long, and pass a point once in `period` turns.
 // They move a cell at each turn, and are only seen in the cells that have one of their `marks`.
@@ -12,7 +14,7 @@ pub data Stream { marks: Text, side: Side, flow: Direction, length: u8, period: 
   where 0 < length < period
 
 // The drawings are part of the program, so a mistake in one panics while it's being built.
-pub fn to_card(drawing: Str, streams: [Stream]) -> Card {
+pub fn to_layout(drawing: Str, streams: [Stream]) -> Layout {
   lines = drawing.lines()
   if lines.size != rows or lines.any(line => line.size != columns) {
     panic("a drawing has to be {columns} by {rows}")
@@ -26,12 +28,24 @@ pub fn to_card(drawing: Str, streams: [Stream]) -> Card {
     }
   }
 
-  painted
+  [nest] = cells_marked(lines, "@") else panic("a drawing has to have one nest")
+  Layout { card: painted, nest, seeds: cells_marked(lines, "o*") }
+}
+
+fn cells_marked(lines: [Str], marks: Str) -> List<Cell> {
+  var cells = List<Cell>()
+  for y, line in lines {
+    for x, mark in line.bytes {
+      if marks.bytes.has(mark) { cells.push(Cell { x, y }) }
+    }
+  }
+
+  cells
 }
 
 fn paint_mark(edit painted: Card, cell: Cell, mark: u8, streams: [Stream]) {
   match mark {
-    '.' => {}
+    '.' | '@' | 'o' => {}
     '=' => paint(edit painted, :garden, cell, always_inked)
     '#' => paint(edit painted, :cage, cell, always_inked)
     else => {

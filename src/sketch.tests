@@ -29,3 +29,9 @@ test "one cell can be on a path on each side" {
   expect picture("+", each(0, 1, 2, 3)) == "x"
   expect picture("+", each(4, 5)) == "."
 }
+
+test "a drawing places the nest and the seeds" {
+  layout = samples.layout_with([".o", "*@"])
+  expect layout.nest == Cell { x: 1, y: 1 }
+  expect layout.seeds == [Cell { x: 1, y: 0 }, Cell { x: 0, y: 1 }]
+}

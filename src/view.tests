@@ -2,7 +2,8 @@
 import ./deck
 
 test "x speeds the card up until the twigs make a bridge" {
-  var toy = Toy { eye: Eye.new(deck.passing_twig, 2), dial: 2 }, session = ui.Session.new((80, 24))
+  var toy = Toy { eye: Eye.new(deck.passing_twig.card, 2), dial: 2 }
+  var session = ui.Session.new((80, 24))
   session.send_keys("xxxx")
   for beat in 0..20 {
     frame = session.render((edit provider) => with ui.View = edit provider { show(edit toy) })

@@ -1,0 +1,96 @@
+// One go at a card: gather its seeds before the string unwinds.
+import ./bird { Bird, Command, Mishap }
+import ./card { Card }
+import ./eye { Eye, Spin, max_spin, min_spin }
+import ./grid { Cell }
+
+// Nothing is ever drawn on the nest, so the bird can always go back to it.
+pub data Layout { card: Card, nest: Cell, seeds: List<Cell> } where is_sheltered(card, nest)
+
+fn is_sheltered(painted: Card, cell: Cell) -> Bool {
+  painted.rhythm(:garden, cell).length == 0 and painted.rhythm(:cage, cell).length == 0
+}
+
+// The string is measured in twists. Each frame uses these, and one for each lingering picture.
+const twists_per_frame = 8
+pub const twists_per_mishap = 400
+
+// A notch of the dial is one more picture from each side.
+pub type Notch = slower | faster
+const pictures_per_notch = 2
+
+pub type Outcome = won | unwound
+
+pub data Setback { mishap: Mishap, frame: Size }
+
+pub type Round {
+  pub readonly scene: Eye,
+  pub readonly flier: Bird,
+  pub readonly nest: Cell,
+  // The seeds that haven't been gathered yet.
+  pub readonly seeds: List<Cell>,
+  pub readonly twists: Size,
+  // The spin that the player has asked for.
+  pub readonly dial: Spin,
+  pub readonly last_setback: Setback? = none,
+}
+  claim is_sheltered(@scene.card.value, @nest)
+  // **The bird is never inside anything solid.**
+  claim not @scene.is_solid(@flier.cell())
+
+pub fn Round.new(layout: Layout, spin: Spin, twists: Size) -> Round {
+  Round {
+    scene: Eye.new(layout.card, spin),
+    flier: Bird.new(layout.nest),
+    nest: layout.nest,
+    seeds: layout.seeds,
+    twists,
+    dial: spin,
+  }
+}
+
+// A last seed that's reached on the last twist still counts.
+pub fn Round.outcome(self) -> Outcome? {
+  claim (result == :won) == @seeds.is_empty()
+  claim (result is none) == (@seeds.size > 0 and @twists > 0)
+
+  if @seeds.is_empty() { :won } else if @twists == 0 { :unwound } else { none }
+}
+
+// How many more frames the string would last at the present spin.
+pub fn Round.frames_left(self) -> Int { @twists.ceil_div(twists_per_frame + @scene.spin()) }
+
+pub fn Round.command(edit self, command: Command) { @flier.obey(command) }
+
+pub fn Round.turn_dial(edit self, notch: Notch) {
+  @dial = match notch {
+    :slower => max(@dial - pictures_per_notch, min_spin)
+    :faster => min(@dial + pictures_per_notch, max_spin)
+  }
+}
+
+// Plays one frame.
+pub fn Round.advance(edit self) {
+  // **The string only unwinds,** so every round ends, and then it stays as it ended.
+  claim if (old self).outcome() is none { @twists < old @twists } else { identical(self, old self) }
+
+  // **A seed is gathered exactly when the bird reaches it,** and it stays gathered.
+  claim if (old self).outcome() is none {
+    every cell: Cell {
+      @seeds.has(cell) == ((old @seeds).has(cell) and not @flier.trail.has(cell))
+    }
+  }
+
+  if @outcome() is not none { return }
+  before = copy @scene
+  @scene.advance(@dial)
+  var used = twists_per_frame + @scene.spin()
+  if @flier.fly(before, @scene) is some(mishap) {
+    @flier = Bird.new(@nest)
+    @last_setback = Setback { mishap, frame: @scene.frame }
+    used += twists_per_mishap
+  }
+
+  @seeds.retain(seed => not @flier.trail.has(seed))
+  @twists = max(@twists - used, 0)
+}
