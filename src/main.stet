@@ -7,7 +7,7 @@ import screen_io { ScreenIo }
 import terminal
 import extra/term_ui as ui
 import ./deck
-import ./eye { Eye }
+import ./round { Round }
 import ./view
 
 // Fly a bird on a spinning toy, where recent pictures linger as solid things.
@@ -18,9 +18,9 @@ const time_to_stop = 5s
 
 // Takes over the terminal, runs the view until it ends, and then puts the terminal back.
 fn run_on_screen() -> ui.Ending {
-  var toy = view.Toy { eye: Eye.new(deck.passing_twig.card, 2), dial: 2 }
+  var game = Round.new(deck.passing_twig, 2, 9000)
   (ending, received) = terminal.full_screen(time_to_stop, screen => with ScreenIo = screen.io() {
-    ui.run(edit toy, (edit draft, edit provider) => with ui.View = edit provider {
+    ui.run(edit game, (edit draft, edit provider) => with ui.View = edit provider {
       view.show(edit draft)
     })
   })

@@ -1,30 +1,19 @@
 // What the screen shows, and what each key does.
 import extra/term_ui as ui
-import extra/tui { Frame, Style }
-import ./eye { Eye, Spin, max_spin, min_spin }
-import ./grid { Cell, columns, rows }
+import ./round { Round }
+import ./tiles
 
 const frame_time = 100ms
 
-pub data Toy { eye: Eye, dial: Spin }
-
 // This runs again after every key or timer, so it only changes the state inside a handler.
-pub fn show(edit toy: Toy) {
-  if ui.every("frame", frame_time) { toy.eye.advance(toy.dial) }
-  if ui.is_pressed(:char('z')) { toy.dial = max(toy.dial - 2, min_spin) }
-  if ui.is_pressed(:char('x')) { toy.dial = min(toy.dial + 2, max_spin) }
+pub fn show(edit game: Round) {
+  if ui.every("frame", frame_time) { game.advance() }
+  if ui.is_pressed(:left) { game.command(:head(:left)) }
+  if ui.is_pressed(:right) { game.command(:head(:right)) }
+  if ui.is_pressed(:down) { game.command(:stop) }
+  if ui.is_pressed(:char(' ')) { game.command(:flap) }
+  if ui.is_pressed(:char('z')) { game.turn_dial(:slower) }
+  if ui.is_pressed(:char('x')) { game.turn_dial(:faster) }
   if ui.is_pressed(:char('q')) { ui.quit() }
-  ui.canvas((edit screen) => draw_scene(edit screen, toy.eye))
-}
-
-fn draw_scene(edit screen: Frame, seen: Eye) {
-  for y in 0..rows {
-    for x in 0..columns {
-      match seen.look(Cell { x, y }) {
-        :clear => {}
-        :lasting(_, _) => screen.put(2 * x, y, "██", Style {})
-        :vanishing => screen.put(2 * x, y, "░░", Style { color: :yellow })
-      }
-    }
-  }
+  ui.canvas((edit screen) => tiles.draw(edit screen, 0, 0, game))
 }

@@ -1,0 +1,100 @@
+// Draws the card. Each cell is a tile of two characters, which makes it about square.
+import extra/tui { Color, Frame, Style }
+import ./bird { Bird }
+import ./card { Side, always_inked }
+import ./eye { Eye }
+import ./grid { Cell, columns, rows }
+import ./round { Round }
+
+pub const width = 2 * columns
+
+// The card brings its own background, so that its shades read the same on a light terminal.
+const paper: Color = :numbered(233)
+
+// What a cell is filled with. The glyphs differ as well as the colors, for terminals that have
+// none.
+pub table Fill | glyph: Str {
+  air          | " "
+  fixture      | "█"
+  twig         | "▓"
+  bar          | "║"
+  warning      | "░"
+}
+
+pub const warning_style = Style { color: :numbered(208), background: :numbered(88) }
+pub const seed_color: Color = :numbered(226)
+pub const bird_color: Color = :numbered(123)
+
+// A smear darkens with each turn since it was inked.
+const twig_shades: [u8; 8] = [157, 120, 77, 71, 71, 65, 65, 65]
+const bar_shades: [u8; 8] = [111, 69, 68, 61, 61, 60, 60, 60]
+
+data Ink { fill: Fill, style: Style }
+
+fn ink_at(scene: Eye, cell: Cell) -> Ink {
+  // **Anything solid is drawn,** and the warning shade is for just what's about to vanish.
+  claim (result.fill is not :air) == scene.is_solid(cell)
+  claim (result.fill is :warning) == (scene.look(cell) is :vanishing)
+  claim (result.style == warning_style) == (result.fill is :warning)
+
+  match scene.look(cell) {
+    :clear => Ink { fill: :air, style: Style { background: paper } }
+    :vanishing => Ink { fill: :warning, style: warning_style }
+    :lasting(side, _) if scene.card.rhythm(side, cell) == always_inked => fixture_ink(side)
+    :lasting(side, age) => smear_ink(side, age / 2)
+  }
+}
+
+fn fixture_ink(side: Side) -> Ink {
+  shade: u8 = match side {
+    :garden => 101
+    :cage => 244
+  }
+
+  Ink { fill: :fixture, style: Style { color: :numbered(shade), background: paper } }
+}
+
+fn smear_ink(side: Side, turns: Size) -> Ink {
+  match side {
+    :garden => Ink {
+      fill: :twig,
+      style: Style { color: :numbered(twig_shades[turns]), background: :numbered(22) },
+    }
+    :cage => Ink {
+      fill: :bar,
+      style: Style { color: :numbered(195), background: :numbered(bar_shades[turns]) },
+    }
+  }
+}
+
+// Draws the card with its top left corner at this column and row.
+pub fn draw(edit screen: Frame, left: Int, top: Int, game: Round) {
+  for y in 0..rows {
+    for x in 0..columns {
+      draw_tile(edit screen, left + 2 * x, top + y, game, Cell { x, y })
+    }
+  }
+}
+
+fn draw_tile(edit screen: Frame, column: Int, row: Int, game: Round, cell: Cell) {
+  ink = ink_at(game.scene, cell)
+  screen.put(column, row, ink.fill.glyph.repeat(2), ink.style)
+
+  // The bird and its nest are never in a solid cell. A seed can be, so it covers only half of one.
+  if cell == game.flier.cell() {
+    style = Style { color: bird_color, background: paper, bold: true }
+    screen.put(column, row, bird_glyphs(game.flier, game.scene), style)
+  } else if cell == game.nest {
+    screen.put(column, row, `\/`, Style { color: :numbered(180), background: paper })
+  } else if game.seeds.has(cell) {
+    screen.put(column, row, "●", Style { color: seed_color, background: ink.style.background })
+  }
+}
+
+fn bird_glyphs(flier: Bird, scene: Eye) -> Text {
+  body = if flier.is_perched(scene) { "@" } else if flier.is_rising() { "M" } else { "W" }
+  match flier.facing {
+    :left => "<{body}"
+    :right => "{body}>"
+  }
+}

@@ -1,0 +1,81 @@
+import ./bird { Command }
+import ./eye { Spin, warning_frames }
+import ./round { Notch }
+import ./samples { layout_with }
+
+fn drawn(game: Round) -> Frame {
+  var screen = Frame.new((width, rows))
+  draw(edit screen, 0, 0, game)
+  screen
+}
+
+fn top_line(game: Round) -> Text { drawn(game).text().lines()[0].trim_end() }
+
+test "each kind of thing has a glyph of its own" {
+  game = Round.new(layout_with(["@o=#>>>>>>}}}}}}}}", "="]), 6, 100)
+  expect top_line(game) == "@>● ████░░▓▓▓▓    ░░░░║║"
+}
+
+test "a seed hides only half of a solid cell" {
+  expect top_line(Round.new(layout_with(["*@", ".="]), 10, 100)) == "●▓@>"
+  expect top_line(Round.new(layout_with(["*@", ".="]), 2, 100)) == "●░@>"
+}
+
+test "the bird shows which way it faces, and leaves its nest behind" {
+  var game = Round.new(layout_with(["o.@", "==="]), 2, 100)
+  game.command(:head(:left))
+  game.advance()
+  game.advance()
+  expect top_line(game) == `● <@\/`
+}
+
+type Move = steer(Command) | spin(Notch) | wait
+
+const busy_corner: List<Text> = [
+  "..}}}}vv^^..#o",
+  "o.}}}}vv^^..#.",
+  "@.}}}}vv^^..#.",
+  "=>*>>>++<<<<==",
+  "..}}}}vv^^....",
+]
+
+// The right half of each tile in the busy corner, as the player sees it.
+fn halves_on_screen(game: Round) -> List<Char> {
+  lines = drawn(game).text().lines().map(line => line.pad_end(width).char_list())
+  List.filled_by(14 * 5, at => lines[at / 14][at % 14 * 2 + 1])
+}
+
+// This reads the screen, and knows no more of the rules than SPEC.md says.
+test "the screen shows the union of the last pictures, and warns before any of it goes" (
+  first: Spin,
+  moves: List<Move>,
+) {
+  layout = layout_with(busy_corner)
+  var game = Round.new(layout, first, 1_000_000), earlier = List<List<Char>>()
+  for move in moves.first_items(30) {
+    match move {
+      :steer(command) => game.command(command)
+      :spin(notch) => game.turn_dial(notch)
+      :wait => {}
+    }
+
+    for _ in 0..2 {
+      game.advance()
+      frames = List.filled_by(game.scene.spin(), age => game.scene.frame - age)
+      halves = halves_on_screen(game)
+      for at, half in halves {
+        cell = Cell { x: at % 14, y: at / 14 }
+        is_solid = frames.any(frame => layout.card.shows(frame, cell))
+        expect is_inked(half) == is_solid
+        if is_solid { continue }
+        for seen in earlier.last_items(warning_frames) {
+          expect seen[at] == '░' or not is_inked(seen[at])
+        }
+      }
+
+      earlier.push(halves)
+    }
+  }
+}
+
+fn is_inked(half: Char) -> Bool { half is '█' | '▓' | '║' | '░' }
