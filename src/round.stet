@@ -11,6 +11,8 @@ fn is_sheltered(painted: Card, cell: Cell) -> Bool {
   painted.rhythm(:garden, cell).length == 0 and painted.rhythm(:cage, cell).length == 0
 }
 
+pub const frame_time = 100ms
+
 // The string is measured in twists. Each frame uses these, and one for each lingering picture.
 const twists_per_frame = 8
 pub const twists_per_mishap = 400

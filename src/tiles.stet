@@ -92,9 +92,9 @@ fn draw_tile(edit screen: Frame, column: Int, row: Int, game: Round, cell: Cell)
 }
 
 fn bird_glyphs(flier: Bird, scene: Eye) -> Text {
-  body = if flier.is_perched(scene) { "@" } else if flier.is_rising() { "M" } else { "W" }
+  body = if flier.is_perched(scene) { "◆" } else if flier.is_rising() { "▲" } else { "▼" }
   match flier.facing {
-    :left => "<{body}"
-    :right => "{body}>"
+    :left => "◄{body}"
+    :right => "{body}►"
   }
 }

@@ -13,12 +13,12 @@ fn top_line(game: Round) -> Text { drawn(game).text().lines()[0].trim_end() }
 
 test "each kind of thing has a glyph of its own" {
   game = Round.new(layout_with(["@o=#>>>>>>}}}}}}}}", "="]), 6, 100)
-  expect top_line(game) == "@>● ████░░▓▓▓▓    ░░░░║║"
+  expect top_line(game) == "◆►● ████░░▓▓▓▓    ░░░░║║"
 }
 
 test "a seed hides only half of a solid cell" {
-  expect top_line(Round.new(layout_with(["*@", ".="]), 10, 100)) == "●▓@>"
-  expect top_line(Round.new(layout_with(["*@", ".="]), 2, 100)) == "●░@>"
+  expect top_line(Round.new(layout_with(["*@", ".="]), 10, 100)) == "●▓◆►"
+  expect top_line(Round.new(layout_with(["*@", ".="]), 2, 100)) == "●░◆►"
 }
 
 test "the bird shows which way it faces, and leaves its nest behind" {
@@ -26,7 +26,7 @@ test "the bird shows which way it faces, and leaves its nest behind" {
   game.command(:head(:left))
   game.advance()
   game.advance()
-  expect top_line(game) == `● <@\/`
+  expect top_line(game) == `● ◄◆\/`
 }
 
 type Move = steer(Command) | spin(Notch) | wait

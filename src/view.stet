@@ -1,19 +1,59 @@
-// What the screen shows, and what each key does.
+// Keeps the beat, says what each key does, and puts the game in the middle of the terminal.
 import extra/term_ui as ui
-import ./round { Round }
-import ./tiles
-
-const frame_time = 100ms
+import extra/tui { Frame, Key }
+import ./app { App, Move }
+import ./play_screen { height, width }
+import ./round { frame_time }
 
 // This runs again after every key or timer, so it only changes the state inside a handler.
-pub fn show(edit game: Round) {
-  if ui.every("frame", frame_time) { game.advance() }
-  if ui.is_pressed(:left) { game.command(:head(:left)) }
-  if ui.is_pressed(:right) { game.command(:head(:right)) }
-  if ui.is_pressed(:down) { game.command(:stop) }
-  if ui.is_pressed(:char(' ')) { game.command(:flap) }
-  if ui.is_pressed(:char('z')) { game.turn_dial(:slower) }
-  if ui.is_pressed(:char('x')) { game.turn_dial(:faster) }
-  if ui.is_pressed(:char('q')) { ui.quit() }
-  ui.canvas((edit screen) => tiles.draw(edit screen, 0, 0, game))
+pub fn show(edit state: App) {
+  if is_letter_pressed('q') { ui.quit() }
+
+  ui.with_size((columns, rows) => {
+    if columns >= width and rows >= height {
+      play(edit state)
+    } else {
+      // Part of the card would be out of sight, so the game waits.
+      if ui.every("too small", frame_time) { state.pause() }
+      ui.text("Make the terminal at least {width} by {height}, or press Q to quit.")
+    }
+  })
+}
+
+fn play(edit state: App) {
+  if ui.every("frame", frame_time) { state.advance() }
+  ui.intercept_keys(event => {
+    :key(key, :plain) = event else return false
+    move = move_for(key) else return false
+    state.make_move(move)
+    true
+  })
+
+  if is_letter_pressed('p') { state.toggle_pause() }
+  if is_letter_pressed('r') { state.restart() }
+
+  ui.canvas((edit terminal) => {
+    var screen = Frame.new((width, height))
+    play_screen.draw(edit screen, state)
+    terminal.put_frame(margin(terminal.columns, width), margin(terminal.rows, height), screen)
+  })
+}
+
+fn margin(room: Size, needed: Size) -> Size { max(room - needed, 0) / 2 }
+
+fn move_for(key: Key) -> Move? {
+  match key {
+    :left => :steer(:head(:left))
+    :right => :steer(:head(:right))
+    :down => :steer(:stop)
+    :up | :char(' ') => :steer(:flap)
+    :char('z' | 'Z' | '-') => :spin(:slower)
+    :char('x' | 'X' | '+' | '=') => :spin(:faster)
+    else => none
+  }
+}
+
+// The screen names keys by their capitals, so both cases work.
+fn is_letter_pressed(letter: Char) -> Bool {
+  ui.is_pressed(:char(letter)) or ui.is_pressed(:char(letter.upper_ascii()))
 }

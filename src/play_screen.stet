@@ -1,0 +1,122 @@
+// The screen during a round: the card, with its name above and the gauges below. Nothing is ever
+// drawn over the card, since it could hide something solid.
+import extra/tui { Frame, Run, Style }
+import ./app { App }
+import ./bird { Mishap, max_flaps }
+import ./eye { max_spin }
+import ./grid { rows }
+import ./round { Round }
+import ./tiles
+
+pub const width = tiles.width + 2
+pub const height = rows + 6
+
+const card_top = 2
+const gauge_row = card_top + rows + 1
+const string_gauge_width = 18
+const setback_notice_frames = 25
+const low_string_time = 10s
+
+const plain = Style {}
+const faint = Style { dim: true }
+const strong = Style { bold: true }
+const good_news = Style { color: :green, bold: true, reverse: true }
+const bad_news = Style { color: :red, bold: true, reverse: true }
+
+pub fn draw(edit screen: Frame, state: App) {
+  screen.put(1, 0, "{state.level_index + 1}. {state.level().name}", strong)
+  put_at_right(edit screen, 0, seed_gauge(state))
+  draw_rim(edit screen)
+  tiles.draw(edit screen, 1, card_top, state.game)
+  screen.put_row(1, gauge_row, spin_gauge(state.game) + flap_gauge(state.game))
+  put_at_right(edit screen, gauge_row, string_gauge(state))
+  put_centered(edit screen, gauge_row + 1, message(state))
+  put_centered(edit screen, gauge_row + 2, Run { text: key_help, style: faint })
+}
+
+const key_help = "←→ go  ↓ stop  Space flap  Z slower  X faster  P pause  R restart  Q quit"
+
+// The rim stops the bird, except at the bottom, where it's open.
+fn draw_rim(edit screen: Frame) {
+  screen.put(0, card_top - 1, "╭{"─".repeat(tiles.width)}╮", plain)
+  for row in card_top..card_top + rows {
+    screen.put(0, row, "│", plain)
+    screen.put(width - 1, row, "│", plain)
+  }
+
+  screen.put(0, card_top + rows, "╵{" ".repeat(tiles.width)}╵", plain)
+}
+
+fn seed_gauge(state: App) -> List<Run> {
+  left = state.game.seeds.size
+  gathered = state.level().layout.seeds.size - left
+  [Run { text: "Seeds " }] + pips(gathered, left, "●", "○", Style { color: :yellow })
+}
+
+// There's a pip for each lingering picture, and a mark where the spin is heading.
+fn spin_gauge(game: Round) -> List<Run> {
+  spin = game.scene.spin()
+  target = if game.dial == spin { "" } else { "→{game.dial}" }
+  [Run { text: "Spin " }]
+    + pips(spin, max_spin - spin, "▮", "·", Style { color: :magenta })
+    + [Run { text: " {spin}{target}".pad_end(8) }]
+}
+
+fn flap_gauge(game: Round) -> List<Run> {
+  flaps = game.flier.flaps
+  [Run { text: "Flaps " }] + pips(flaps, max_flaps - flaps, "▲", "·", Style { color: :cyan })
+}
+
+// The twisted part of the string shrinks, and the time is how long it would last at this spin.
+fn string_gauge(state: App) -> List<Run> {
+  twisted = (state.game.twists * string_gauge_width).ceil_div(state.level().twists)
+  time = round.frame_time * state.game.frames_left()
+  style = if time <= low_string_time { Style { color: :red, bold: true } } else { plain }
+  [Run { text: "String " }]
+    + pips(twisted, string_gauge_width - twisted, "§", "─", style)
+    + [Run { text: "{time.ms().ceil_div(1000)}s".pad_start(5), style }]
+}
+
+fn pips(full: Int, empty: Int, full_glyph: Str, empty_glyph: Str, style: Style) -> List<Run> {
+  [
+    Run { text: full_glyph.repeat(full), style },
+    Run { text: empty_glyph.repeat(empty), style: faint },
+  ]
+}
+
+fn message(state: App) -> Run {
+  game = state.game
+  if game.outcome() is some(outcome) {
+    return match outcome {
+      :won => Run { text: " Every seed is gathered! ", style: good_news }
+      :unwound => Run {
+        text: " The string has unwound. Press R to wind it up again. ",
+        style: bad_news,
+      }
+    }
+  }
+
+  if state.mode is :paused {
+    return Run { text: "Paused. Press P to go on.", style: strong }
+  }
+
+  if game.last_setback is some(setback)
+      and game.scene.frame - setback.frame < setback_notice_frames {
+    return Run { text: mishap_notice(setback.mishap), style: bad_news }
+  }
+
+  Run { text: state.level().hint, style: if state.mode is :ready { strong } else { plain } }
+}
+
+table mishap_notice(mishap: Mishap) -> Str {
+  :fell  => " You fell off the card, and the string slipped. "
+  :caged => " You were caged with no way out, and the string slipped. "
+}
+
+fn put_at_right(edit screen: Frame, row: Int, runs: [Run]) {
+  screen.put_row(width - 1 - runs.sum(run => run.text.char_count()), row, runs)
+}
+
+pub fn put_centered(edit screen: Frame, row: Int, run: Run) {
+  screen.put((screen.columns - run.text.char_count()) / 2, row, run.text, run.style)
+}
