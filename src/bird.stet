@@ -1,9 +1,10 @@
 // How the bird moves through the solid scene.
 import ./card
-import ./eye { Eye }
+import ./eye { Eye, Look }
 import ./grid { Cell, Direction, are_adjacent }
 
-// Landing on anything gives them all back.
+// A perch gives them all back, unless it's about to vanish. Without that exception, hopping between
+// passing twigs at the slowest spin would beat every bridge.
 pub const max_flaps = 3
 
 // A flap's arc is counted in frames. A bird that walks off a ledge joins it near the top.
@@ -76,7 +77,11 @@ pub fn Bird.fly(edit self, before: Eye, now: Eye) -> Mishap? {
   if drift(@arc) is some(direction) { _ = @step(direction, now) }
 
   @arc = min(@arc + 1, arc_end)
-  if not @is_rising() and @is_perched(now) { (@arc, @flaps) = (arc_at_ledge, max_flaps) }
+  if not @is_rising() and @is_perched(now) {
+    @arc = arc_at_ledge
+    if @perch(now) is not :vanishing { @flaps = max_flaps }
+  }
+
   none
 }
 
@@ -84,8 +89,11 @@ pub spec fn has_entered_only_clear_cells(trail: [Cell], scene: Eye) -> Bool {
   every at in 1..trail.size { not scene.is_solid(trail[at]) }
 }
 
-pub fn Bird.is_perched(self, scene: Eye) -> Bool {
-  @cell().neighbor(:down) is some(below) and scene.is_solid(below)
+pub fn Bird.is_perched(self, scene: Eye) -> Bool { @perch(scene) is not :clear }
+
+fn Bird.perch(self, scene: Eye) -> Look {
+  below = @cell().neighbor(:down) else return :clear
+  scene.look(below)
 }
 
 // Steps aside from a picture that has landed on the bird. It prefers a cell that was already clear,

@@ -48,6 +48,14 @@ test "a flap lifts it two cells, and landing gives the flap back" {
   expect flight.run(3) is none and flight.place() == (0, 8) and flight.flier.flaps == 3
 }
 
+test "a perch that's about to vanish gives no flaps back" {
+  (spin, flaps) = each((2, 2), (10, 3))
+  var flight = start(["", "", "", "....>"], 4, 2, spin)
+  flight.flier.obey(:flap)
+  expect flight.run(8) is none and flight.flier.is_perched(flight.scene)
+  expect flight.flier.flaps == flaps
+}
+
 test "a held key gets the full lift from three flaps, and no more" {
   var flight = start(low_perch, 0, 8), highest = 8
   for _ in 0..12 {
