@@ -5,13 +5,21 @@
 import ./eye { Spin }
 import ./round { Layout, Round }
 import ./sketch { Stream }
+import ./grid { Cell }
 
 // `spin` and `twists` are what a round begins with.
 pub data Level { name: Text, hint: Text, spin: Spin, twists: Size, layout: Layout }
 
 pub fn Level.start(self) -> Round { Round.new(@layout, @spin, @twists) }
 
-pub const levels: List<Level> = [passing_twig, sliding_bars, bridge_and_bars]
+pub const levels: List<Level> = [
+  passing_twig,
+  sliding_bars,
+  bridge_and_bars,
+  updraft,
+  pinwheel,
+  afterimage_cage,
+]
 
 const passing_twig = Level {
   name: "The Passing Twig",
@@ -50,7 +58,7 @@ const sliding_bars = Level {
   name: "The Sliding Bars",
   hint: "These walls are only smeared bars. Spin slower with Z, and gaps will open.",
   spin: 16,
-  twists: 10_000,
+  twists: 6_000,
   layout: sketch.to_layout(
     """
       .............############.............
@@ -84,7 +92,7 @@ const bridge_and_bars = Level {
   name: "Bridge and Bars",
   hint: "No one spin will do here. Fast for the bridges, and slow for the bars.",
   spin: 6,
-  twists: 13_000,
+  twists: 10_000,
   layout: sketch.to_layout(
     """
       #####^..........................v.....
@@ -111,6 +119,110 @@ const bridge_and_bars = Level {
       Stream { marks: ">", side: :garden, flow: :right, length: 2, period: 7 },
       Stream { marks: "v", side: :cage, flow: :down, length: 4, period: 7 },
       Stream { marks: "^", side: :cage, flow: :up, length: 4, period: 6 },
+    ],
+  ),
+}
+
+const updraft = Level {
+  name: "The Updraft",
+  hint: "Rising twigs are a lift if you spin slowly, and a pillar if you spin fast.",
+  spin: 10,
+  twists: 10_000,
+  layout: sketch.to_layout(
+    """
+      ......................................
+      ......................................
+      ......o..............o................
+      .....^^^.......o.<<<<<<<<.o...........
+      .....^^^......<<<........<<<..........
+      .o...^^^....<<..............<<....o...
+      =====^^^==<<..................<<====..
+      .....^^^=.............................
+      .....^^^=.............................
+      .....^^^=.............................
+      .....^^^=......####################...
+      .....^^^=......#..................v...
+      .....^^^=......#..................v...
+      .....^^^.......#..........o.......v...
+      .....^^^.......#..ssssssssssssssssv...
+      .@...^^^.......#o.ssssssssssssssssv.o.
+      =========......#######################
+      =======..........###################..
+      """,
+    [
+      Stream { marks: "^", side: :garden, flow: :up, length: 1, period: 5 },
+      Stream { marks: "<", side: :garden, flow: :left, length: 2, period: 7 },
+      Stream { marks: "s", side: :cage, flow: :right, length: 1, period: 8 },
+      Stream { marks: "v", side: :cage, flow: :down, length: 3, period: 6 },
+    ],
+  ),
+}
+
+const pinwheel = Level {
+  name: "The Pinwheel",
+  hint: "Spin fast to climb over the wheel, and slowly to get between its spokes.",
+  spin: 4,
+  twists: 10_000,
+  layout: sketch.to_layout(
+    """
+      ......................................
+      ...........................o..........
+      .........................wwwww........
+      .....................o.wwwwwwwww.o....
+      ......................wwwwwwwwwww.....
+      .....................wwwwwwwwwwwww....
+      .....................wwwwwwwwwwwww....
+      ....................wwwww.....wwwww...
+      ....................wwwww.....wwwww...
+      .@......o....o......wwwww..o..wwwww.o.
+      ===<<<<<<<<<<<<<<<==wwwww.###.wwwww===
+      ==..................wwwww.....wwwww.==
+      ==...................wwwwwwwwwwwww..==
+      =....................wwwwwwwwwwwww...=
+      =.....................wwwwwwwwwww....=
+      =......................wwwwwwwww.....=
+      =........................wwwww.......=
+      =....................................=
+      """,
+    [
+      Stream { marks: "<", side: :garden, flow: :left, length: 2, period: 8 },
+      Stream { marks: "w", side: :cage, flow: :around(Cell { x: 27, y: 9 }), length: 2, period: 6 },
+    ],
+  ),
+}
+
+const afterimage_cage = Level {
+  name: "The Afterimage Cage",
+  hint: "One spin keeps the bridge whole and the first bars open. Find it.",
+  spin: 16,
+  twists: 10_000,
+  layout: sketch.to_layout(
+    """
+      ..................##..................
+      ..............##########..............
+      ...........####c......c####...........
+      .........###...c...o..c...###.........
+      .........a.....c......c.....b........o
+      .........a.....c......c.....b....^^^==
+      .........a.....c..o...c.....b....^^^==
+      .........a...============...b....^^^==
+      .........a..................b....^^^==
+      .........a..................b....^^^==
+      .........ao................ob....^^^==
+      .........a==.....====.....==b==..^^^==
+      .........a..................b....^^^==
+      .........a..................b....^^^==
+      .@....o..a....o........o....b..o.^^^==
+      ===<<<<<<<<<<<<<<<<<<<<<<<<<<<========
+      ==...............................=====
+      ==..................................==
+      """,
+    [
+      Stream { marks: "<", side: :garden, flow: :left, length: 2, period: 6 },
+      Stream { marks: "a", side: :cage, flow: :down, length: 2, period: 7 },
+      Stream { marks: "b", side: :cage, flow: :up, length: 3, period: 6 },
+      Stream { marks: "c", side: :cage, flow: :down, length: 5, period: 6 },
+      Stream { marks: "^", side: :garden, flow: :up, length: 1, period: 6 },
     ],
   ),
 }

@@ -128,3 +128,70 @@ test "Bridge and Bars has a winning route, which no one spin will do for" {
   check_can_be_won(bridge_and_bars, steps)
   check_needs_changes_of_spin(bridge_and_bars, steps)
 }
+
+test "The Updraft has a winning route, which no one spin will do for" {
+  steps: List<Step> = [
+    :spin(2),
+    :go(6, 2),
+    :go(1, 5),
+    :go(4, 5),
+    :go(8, 5),
+    :spin(12),
+    :go(34, 5),
+    :go(36, 15),
+    :spin(2),
+    :go(26, 13),
+    :go(17, 13),
+    :go(16, 15),
+  ]
+
+  check_can_be_won(updraft, steps)
+  check_needs_changes_of_spin(updraft, steps)
+}
+
+test "The Pinwheel has a winning route, which no one spin will do for" {
+  steps: List<Step> = [
+    :spin(14),
+    :go(19, 9),
+    :spin(2),
+    :go(27, 9),
+    :go(18, 9),
+    :spin(10),
+    :go(19, 4),
+    :go(21, 3),
+    :go(27, 1),
+    :go(33, 3),
+    :go(36, 9),
+  ]
+
+  check_can_be_won(pinwheel, steps)
+  check_needs_changes_of_spin(pinwheel, steps)
+}
+
+test "The Afterimage Cage has a winning route, which no one spin will do for" {
+  steps: List<Step> = [
+    :spin(10),
+    :go(23, 14),
+    :go(13, 14),
+    :go(12, 10),
+    :go(10, 10),
+    :go(12, 10),
+    :go(12, 6),
+    :go(14, 6),
+    :spin(2),
+    :go(18, 6),
+    :go(19, 6),
+    :go(19, 3),
+    :go(24, 6),
+    :go(27, 10),
+    :go(29, 10),
+    :spin(10),
+    :go(31, 14),
+    :spin(2),
+    :go(34, 4),
+    :go(37, 4),
+  ]
+
+  check_can_be_won(afterimage_cage, steps)
+  check_needs_changes_of_spin(afterimage_cage, steps)
+}

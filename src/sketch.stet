@@ -4,13 +4,19 @@
 //   @  the nest     o  a seed
 //
 // Any other character marks the path of the streams that name it, and * also puts a seed there.
+import math { tau }
 import ./card { Card, Rhythm, Scene, Side, always_inked, never_inked }
-import ./grid { Cell, Direction, columns, rows }
+import ./grid { Cell, columns, rows }
 import ./round { Layout }
 
-// A procession of things that are `length` cells long, and pass a point once in `period` turns.
-// They move a cell at each turn, and are only seen in the cells that have one of their `marks`.
-pub data Stream { marks: Text, side: Side, flow: Direction, length: u8, period: u8 }
+// A wheel turns clockwise `around` its hub, in this many steps. Its period has to divide them.
+const steps_per_revolution = 48
+
+pub type Flow = left | right | up | down | around(Cell)
+
+// A procession of things that are `length` steps long, and pass a point once in `period` turns.
+// They move a step at each turn, and are only seen in the cells that have one of their `marks`.
+pub data Stream { marks: Text, side: Side, flow: Flow, length: u8, period: u8 }
   where 0 < length < period
 
 // The drawings are part of the program, so a mistake in one panics while it's being built.
@@ -66,6 +72,18 @@ fn paint(edit painted: Card, side: Side, cell: Cell, rhythm: Rhythm) {
 }
 
 fn Stream.rhythm_at(self, cell: Cell) -> Rhythm {
-  distance = cell.x * @flow.dx + cell.y * @flow.dy
+  distance = match @flow {
+    :left => -cell.x
+    :right => cell.x
+    :up => -cell.y
+    :down => cell.y
+    :around(hub) => steps_around(hub, cell)
+  }
+
   Rhythm { start: u8(distance.floor_mod(Int(@period))), length: @length, period: @period }
+}
+
+fn steps_around(hub: Cell, cell: Cell) -> Int {
+  angle = F64(cell.y - hub.y).atan2(F64(cell.x - hub.x))
+  (angle / tau * F64(steps_per_revolution)).round().to_int() else panic("an angle is finite")
 }

@@ -35,3 +35,12 @@ test "a drawing places the nest and the seeds" {
   expect layout.nest == Cell { x: 1, y: 1 }
   expect layout.seeds == [Cell { x: 1, y: 0 }, Cell { x: 0, y: 1 }]
 }
+
+test "a wheel turns clockwise" {
+  (turn, x, y) = each((0, 2, 1), (12, 1, 2), (24, 0, 1), (36, 1, 0))
+  painted = card_with(["www", "w.w", "www"])
+  for row in 0..3 {
+    expect row_text(row, 3, cell => painted.shows(2 * turn, cell))
+      == row_text(row, 3, cell => cell == Cell { x, y })
+  }
+}
