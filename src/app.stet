@@ -1,24 +1,60 @@
-// The game as a whole: which card is in the toy, and whether it's being played.
+// The game as a whole: which card is in the toy, whether it's being played, and the best results.
 import ./bird { Command }
 import ./deck { Level }
 import ./round { Notch, Round }
 
 // A round is `ready` until the player's first move.
-pub type Mode = ready | playing | paused
+pub type Mode = choosing | ready | playing | paused
 
 pub type Move = steer(Command) | spin(Notch)
 
-pub type App { pub readonly level_index: Size, pub readonly game: Round, pub readonly mode: Mode }
+pub const max_stars = 3
+pub type Stars = Int where 0 <= it <= max_stars
+
+pub type App {
+  pub readonly level_index: Size,
+  pub readonly game: Round,
+  pub readonly mode: Mode,
+  // For each card, since the program started.
+  pub readonly best_stars: List<Stars>,
+}
 
 pub fn App.new() -> App {
-  App { level_index: 0, game: deck.levels[0].start(), mode: :ready }
+  App {
+    level_index: 0,
+    game: deck.levels[0].start(),
+    mode: :choosing,
+    best_stars: deck.levels.map(_ => Stars(0)),
+  }
 }
 
 pub fn App.level(self) -> read Level { deck.levels[@level_index] }
 
-pub fn App.restart(edit self) {
+pub fn App.open_menu(edit self) { @mode = :choosing }
+
+// Moves through the menu, and goes round at its ends.
+pub fn App.choose(edit self, offset: Int) {
+  @level_index = (@level_index + offset).floor_mod(deck.levels.size)
+}
+
+pub fn App.start_round(edit self) {
   @game = deck.levels[@level_index].start()
   @mode = :ready
+}
+
+pub fn App.is_last_card(self) -> Bool { @level_index == deck.levels.size - 1 }
+
+// Once a round is over, goes on to the next card, or to another try at this one.
+pub fn App.go_on(edit self) {
+  outcome = @game.outcome() else return
+  match outcome {
+    :won if @is_last_card() => @open_menu()
+    :won => {
+      @choose(1)
+      @start_round()
+    }
+    :unwound => @start_round()
+  }
 }
 
 // Any move sets the toy going.
@@ -45,5 +81,26 @@ pub fn App.advance(edit self) {
   // **Nothing moves, and no string is lost, unless the game is being played.**
   claim if old @mode is not :playing { identical(self, old self) }
 
-  if @mode is :playing { @game.advance() }
+  if @mode is not :playing { return }
+  @game.advance()
+  stars = @stars()
+  @best_stars[@level_index] = max(@best_stars[@level_index], stars)
 }
+
+// The stars that this round has earned.
+pub fn App.stars(self) -> Stars {
+  if @game.outcome() != :won { return 0 }
+  stars_for_win(@game.twists, @level().twists)
+}
+
+pub fn stars_for_win(twists_left: Size, twists_at_start: Size) -> Stars {
+  if twists_left * 2 >= twists_at_start {
+    3
+  } else if twists_left * 4 >= twists_at_start {
+    2
+  } else {
+    1
+  }
+}
+
+expect [0, 24, 25, 49, 50].map(left => stars_for_win(left, 100)) == [1, 1, 2, 2, 3]

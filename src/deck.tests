@@ -1,4 +1,5 @@
 // A walkthrough for each card, to show that it can be won without exact timing.
+import ./app
 import ./bird { Command }
 
 // `go` heads for a cell, and flaps whenever the bird is below it.
@@ -52,7 +53,9 @@ fn go_to(edit game: Round, x: Int, y: Int) {
 }
 
 // The walkthrough has to win with a third of the string to spare, whenever the player moves.
+// Without pauses, it has to earn all the stars.
 fn check_can_be_won(level: Level, steps: [Step]) {
+  expect app.stars_for_win(follow(level, steps, 0).twists, level.twists) == 3
   for pause in 0..24 {
     game = follow(level, steps, pause)
     expect (pause, game.seeds, game.last_setback) == (pause, [], none)

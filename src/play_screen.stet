@@ -5,6 +5,7 @@ import ./app { App }
 import ./bird { Mishap, max_flaps }
 import ./eye { max_spin }
 import ./grid { rows }
+import ./lettering { faint, plain, put_centered, star_text, strong }
 import ./round { Round }
 import ./tiles
 
@@ -17,9 +18,6 @@ const string_gauge_width = 18
 const setback_notice_frames = 25
 const low_string_time = 10s
 
-const plain = Style {}
-const faint = Style { dim: true }
-const strong = Style { bold: true }
 const good_news = Style { color: :green, bold: true, reverse: true }
 const bad_news = Style { color: :red, bold: true, reverse: true }
 
@@ -34,7 +32,7 @@ pub fn draw(edit screen: Frame, state: App) {
   put_centered(edit screen, gauge_row + 2, Run { text: key_help, style: faint })
 }
 
-const key_help = "←→ go  ↓ stop  Space flap  Z slower  X faster  P pause  R restart  Q quit"
+const key_help = "←→ go  ↓ stop  Space flap  Z/X spin  P pause  R retry  M menu  Q quit"
 
 // The rim stops the bird, except at the bottom, where it's open.
 fn draw_rim(edit screen: Frame) {
@@ -88,9 +86,9 @@ fn message(state: App) -> Run {
   game = state.game
   if game.outcome() is some(outcome) {
     return match outcome {
-      :won => Run { text: " Every seed is gathered! ", style: good_news }
+      :won => Run { text: win_notice(state), style: good_news }
       :unwound => Run {
-        text: " The string has unwound. Press R to wind it up again. ",
+        text: " The string has unwound. Press Enter to wind it up again. ",
         style: bad_news,
       }
     }
@@ -108,6 +106,16 @@ fn message(state: App) -> Run {
   Run { text: state.level().hint, style: if state.mode is :ready { strong } else { plain } }
 }
 
+fn win_notice(state: App) -> Text {
+  next = if state.is_last_card() {
+    "The bird is free! Press Enter."
+  } else {
+    "Press Enter for the next card."
+  }
+
+  " {star_text(state.stars())}  Every seed is gathered. {next} "
+}
+
 table mishap_notice(mishap: Mishap) -> Str {
   :fell  => " You fell off the card, and the string slipped. "
   :caged => " You were caged with no way out, and the string slipped. "
@@ -115,8 +123,4 @@ table mishap_notice(mishap: Mishap) -> Str {
 
 fn put_at_right(edit screen: Frame, row: Int, runs: [Run]) {
   screen.put_row(width - 1 - runs.sum(run => run.text.char_count()), row, runs)
-}
-
-pub fn put_centered(edit screen: Frame, row: Int, run: Run) {
-  screen.put((screen.columns - run.text.char_count()) / 2, row, run.text, run.style)
 }

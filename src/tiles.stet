@@ -1,5 +1,5 @@
 // Draws the card. Each cell is a tile of two characters, which makes it about square.
-import extra/tui { Color, Frame, Style }
+import extra/tui { Color, Frame, Run, Style }
 import ./bird { Bird }
 import ./card { Side, always_inked }
 import ./eye { Eye }
@@ -97,4 +97,18 @@ fn bird_glyphs(flier: Bird, scene: Eye) -> Text {
     :left => "◄{body}"
     :right => "{body}►"
   }
+}
+
+// A row of sample tiles, each with its name.
+pub fn legend() -> List<Run> {
+  samples: List<(Ink, Str)> = [
+    (smear_ink(:garden, 1), "twig"),
+    (smear_ink(:cage, 1), "bars"),
+    (Ink { fill: :warning, style: warning_style }, "about to vanish, and no rest"),
+  ]
+
+  samples.flat_map(((ink, name)) => [
+    Run { text: ink.fill.glyph.repeat(2), style: ink.style },
+    Run { text: " {name}    " },
+  ])
 }

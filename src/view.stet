@@ -2,6 +2,7 @@
 import extra/term_ui as ui
 import extra/tui { Frame, Key }
 import ./app { App, Move }
+import ./menu_screen
 import ./play_screen { height, width }
 import ./round { frame_time }
 
@@ -11,13 +12,23 @@ pub fn show(edit state: App) {
 
   ui.with_size((columns, rows) => {
     if columns >= width and rows >= height {
-      play(edit state)
+      if state.mode is :choosing { menu(edit state) } else { play(edit state) }
     } else {
       // Part of the card would be out of sight, so the game waits.
       if ui.every("too small", frame_time) { state.pause() }
       ui.text("Make the terminal at least {width} by {height}, or press Q to quit.")
     }
   })
+}
+
+fn menu(edit state: App) {
+  // The timer's only job is to redraw the toy.
+  _ = ui.every("toy", frame_time)
+  if ui.is_pressed(:up) { state.choose(-1) }
+  if ui.is_pressed(:down) { state.choose(1) }
+  if ui.is_pressed(:enter) or ui.is_pressed(:char(' ')) { state.start_round() }
+  frame = ui.elapsed().ms() / frame_time.ms()
+  centered((edit screen) => menu_screen.draw(edit screen, state, frame))
 }
 
 fn play(edit state: App) {
@@ -30,11 +41,16 @@ fn play(edit state: App) {
   })
 
   if is_letter_pressed('p') { state.toggle_pause() }
-  if is_letter_pressed('r') { state.restart() }
+  if is_letter_pressed('r') { state.start_round() }
+  if is_letter_pressed('m') or ui.is_pressed(:escape) { state.open_menu() }
+  if ui.is_pressed(:enter) { state.go_on() }
+  centered((edit screen) => play_screen.draw(edit screen, state))
+}
 
+fn centered(draw: fn(edit Frame)) {
   ui.canvas((edit terminal) => {
     var screen = Frame.new((width, height))
-    play_screen.draw(edit screen, state)
+    draw(edit screen)
     terminal.put_frame(margin(terminal.columns, width), margin(terminal.rows, height), screen)
   })
 }

@@ -1,12 +1,21 @@
 // A Session runs the view with no terminal.
 
+const enter = "\r"
+const up_arrow = "\x1b[A"
+const left_arrow = "\x1b[D"
 const right_arrow = "\x1b[C"
 const down_arrow = "\x1b[B"
 
 data Player { state: App, session: ui.Session }
 
-fn at_first_card() -> Player {
+fn at_menu() -> Player {
   Player { state: App.new(), session: ui.Session.new((80, 24)) }
+}
+
+fn at_first_card() -> Player {
+  var player = at_menu()
+  _ = player.press(enter)
+  player
 }
 
 fn Player.screen(edit self) -> Text {
@@ -68,13 +77,13 @@ test "P pauses the game, with the card still in sight" {
   expect not player.press("p", 1).contains("Paused") and player.state.game.scene.frame == 6
 }
 
-test "the round ends when the string has unwound, and R winds it up again" {
+test "the round ends when the string has unwound, and R or Enter winds it up again" {
   var player = at_first_card()
   first = player.screen()
   last = player.press("xxxxxxx", 510)
   expect last.contains("The string has unwound") and last.contains("──────────────────   0s")
   expect player.press("z ", 5) == last
-  expect player.press("r", 5) == first
+  expect player.press(each("r", "\r"), 5) == first
 }
 
 test "a terminal that's too small for the whole card pauses the game" {
@@ -92,4 +101,62 @@ test "a terminal of any size can be drawn on, and Q quits" (columns: u8, rows: u
   player.session.resize((Int(columns), Int(rows)))
   _ = player.press("xq", 1)
   expect player.session.has_quit()
+}
+
+test "the menu goes round the cards, and Enter starts the chosen one" {
+  var player = at_menu()
+  expect player.screen().contains("1. The Passing Twig      ☆☆☆")
+  expect player.press("{up_arrow}{down_arrow}{up_arrow}{enter}")
+    .contains("One spin keeps the bridge")
+  expect player.press("m").contains("Enter play")
+}
+
+test "the toy on the menu shows the bird, then the cage, then both" {
+  (frames, has_bird, has_cage) = each((0, true, false), (10, false, true), (50, true, true))
+  var player = at_menu()
+  screen = player.press("", frames)
+  expect screen.contains("(o>") == has_bird and screen.contains("╘═╧") == has_cage
+}
+
+test "the first card can be won from the keyboard, which earns stars and leads to the second" {
+  var player = at_first_card()
+  _ = player.press("xxxxx", 14)
+  _ = player.press(right_arrow, 74)
+  _ = player.press(" ", 2)
+  _ = player.press(" {left_arrow}", 8)
+  _ = player.press(" ", 2)
+  _ = player.press(" ", 26)
+  _ = player.press("{down_arrow} ", 2)
+  _ = player.press(" ", 12)
+  expect player.press(left_arrow, 40).contains("★★★  Every seed is gathered.")
+  expect player.press(enter).contains("2. The Sliding Bars")
+  expect player.press("m").contains("1. The Passing Twig      ★★★")
+}
+
+test "Enter does nothing in the middle of a round" {
+  var player = at_first_card()
+  expect player.press("x", 5) == player.press(enter)
+}
+
+const every_key: List<Text> = [
+  enter,
+  up_arrow,
+  down_arrow,
+  left_arrow,
+  right_arrow,
+  " ",
+  "z",
+  "x",
+  "p",
+  "r",
+  "m",
+  "\x1b",
+]
+
+test "no keys, even in a burst, keep the game from being drawn" (bursts: List<(u8, u8)>) {
+  var player = at_menu()
+  for (first, second) in bursts.first_items(20) {
+    keys = every_key[first % every_key.size] + every_key[second % every_key.size]
+    expect player.press(keys, 1).contains("Q quit")
+  }
 }

@@ -29,7 +29,13 @@ fn main() {
   :started(child) = exec.start(program, options) else panic("it didn't start")
   terminal = Exec.stream(child, :input) else panic("it has no terminal")
   var screen = tui.Pane.new(80, 24, 0)
-  wait_for(terminal, edit screen, "██")
+  wait_for(terminal, edit screen, "Enter play")
+  terminal.add("\r".bytes)
+  wait_for(terminal, edit screen, "Spin faster with X")
+  terminal.add("xxxx".bytes)
+  wait_for(terminal, edit screen, "▓▓".repeat(26))
+  terminal.add("\x1b[C".bytes)
+  wait_for(terminal, edit screen, "Seeds ●○")
   terminal.add("q".bytes)
 
   // Read to the end, since it can't end while the terminal's buffer is full.
