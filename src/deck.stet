@@ -90,7 +90,7 @@ const sliding_bars = Level {
 
 const bridge_and_bars = Level {
   name: "Bridge and Bars",
-  hint: "No one spin will do here. Fast for the bridges, and slow for the bars.",
+  hint: "Spin fast for the bridges, and slowly for the bars.",
   spin: 6,
   twists: 10_000,
   layout: sketch.to_layout(

@@ -86,5 +86,5 @@ fn draw_rules(edit screen: Frame) {
     put_centered(edit screen, rules_top + at, Run { text: rule })
   }
 
-  screen.put_row(12, rules_top + 4, tiles.legend())
+  screen.put_row(13, rules_top + 4, tiles.legend())
 }

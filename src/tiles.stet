@@ -13,17 +13,17 @@ const paper: Color = :numbered(233)
 
 // What a cell is filled with. The glyphs differ as well as the colors, for terminals that have
 // none.
-pub table Fill | glyph: Str {
-  air          | " "
-  fixture      | "█"
-  twig         | "▓"
-  bar          | "║"
-  warning      | "░"
+table Fill | glyph: Str {
+  air      | " "
+  fixture  | "█"
+  twig     | "▓"
+  bar      | "║"
+  warning  | "░"
 }
 
-pub const warning_style = Style { color: :numbered(208), background: :numbered(88) }
-pub const seed_color: Color = :numbered(226)
-pub const bird_color: Color = :numbered(123)
+const warning_style = Style { color: :numbered(215), background: :numbered(130) }
+const seed_color: Color = :numbered(226)
+const bird_style = Style { color: :numbered(123), background: paper, bold: true }
 
 // A smear darkens with each turn since it was inked.
 const twig_shades: [u8; 8] = [157, 120, 77, 71, 71, 65, 65, 65]
@@ -82,8 +82,7 @@ fn draw_tile(edit screen: Frame, column: Int, row: Int, game: Round, cell: Cell)
 
   // The bird and its nest are never in a solid cell. A seed can be, so it covers only half of one.
   if cell == game.flier.cell() {
-    style = Style { color: bird_color, background: paper, bold: true }
-    screen.put(column, row, bird_glyphs(game.flier, game.scene), style)
+    screen.put(column, row, bird_glyphs(game.flier, game.scene), bird_style)
   } else if cell == game.nest {
     screen.put(column, row, `\/`, Style { color: :numbered(180), background: paper })
   } else if game.seeds.has(cell) {
@@ -104,7 +103,7 @@ pub fn legend() -> List<Run> {
   samples: List<(Ink, Str)> = [
     (smear_ink(:garden, 1), "twig"),
     (smear_ink(:cage, 1), "bars"),
-    (Ink { fill: :warning, style: warning_style }, "about to vanish, and no rest"),
+    (Ink { fill: :warning, style: warning_style }, "vanishing: gives no flaps back"),
   ]
 
   samples.flat_map(((ink, name)) => [
