@@ -64,7 +64,7 @@ pub fn Bird.fly(edit self, before: Eye, now: Eye) -> Mishap? {
   claim has_entered_only_clear_cells(@trail, now)
   claim result is not none or not now.is_solid(@cell())
 
-  // A mishap comes before any move, so it can't cost a seed that the bird had reached.
+  // A mishap comes before any move, so going back to the nest never loses a seed on the trail.
   claim result is none or @trail.size == 1
 
   @trail = [@cell()]

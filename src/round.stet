@@ -2,7 +2,7 @@
 import ./bird { Bird, Command, Mishap }
 import ./card { Card }
 import ./eye { Eye, Spin, max_spin, min_spin }
-import ./grid { Cell }
+import ./grid { Cell, are_adjacent }
 
 // Nothing is ever drawn on the nest, so the bird can always go back to it.
 pub data Layout { card: Card, nest: Cell, seeds: List<Cell> } where is_sheltered(card, nest)
@@ -79,7 +79,7 @@ pub fn Round.advance(edit self) {
   // **A seed is gathered exactly when the bird reaches it,** and it stays gathered.
   claim if (old self).outcome() is none {
     every cell: Cell {
-      @seeds.has(cell) == ((old @seeds).has(cell) and not @flier.trail.has(cell))
+      @seeds.has(cell) == ((old @seeds).has(cell) and not can_peck(@flier, @scene, cell))
     }
   }
 
@@ -93,6 +93,16 @@ pub fn Round.advance(edit self) {
     used += twists_per_mishap
   }
 
-  @seeds.retain(seed => not @flier.trail.has(seed))
+  @seeds.retain(seed => not can_peck(@flier, @scene, seed))
   @twists = max(@twists - used, 0)
+}
+
+// The beak reaches one cell, since it's hard to stop on an exact one. It can't reach into a smear.
+fn can_peck(flier: Bird, scene: Eye, seed: Cell) -> Bool {
+  claim result
+    == (not scene.is_solid(seed)
+      and any cell in flier.trail { cell == seed or are_adjacent(cell, seed) })
+
+  flier.trail.any(cell => (cell.x - seed.x).abs() + (cell.y - seed.y).abs() <= 1)
+    and not scene.is_solid(seed)
 }

@@ -11,7 +11,7 @@ fn Round.play(edit self, frames: Int) {
 }
 
 test "gathering every seed wins" {
-  var game = walking_right(["@o.o", "===="], 1000)
+  var game = walking_right(["@.o.o", "====="], 1000)
   game.play(2)
   expect game.seeds.size == 1 and game.outcome() is none
   game.play(4)
@@ -20,9 +20,15 @@ test "gathering every seed wins" {
 
 test "the last seed counts on the last twist, and not after it" {
   twists = each(50, 51)
-  var game = walking_right(["@..o", "===="], twists)
+  var game = walking_right(["@...o", "====="], twists)
   game.play(10)
   expect game.twists == 0 and game.outcome() == if twists == 51 { :won } else { :unwound }
+}
+
+test "the beak reaches the next cell, but not round a corner or into a smear" {
+  var game = Round.new(layout_with([".oo", "o@*", ".="]), 10, 1000)
+  game.advance()
+  expect game.seeds == [Cell { x: 2, y: 0 }, Cell { x: 2, y: 1 }]
 }
 
 test "a faster spin unwinds the string sooner" {
@@ -36,7 +42,7 @@ test "a faster spin unwinds the string sooner" {
 }
 
 test "a fall costs string and sends the bird to its nest, with the seeds that it had" {
-  var game = walking_right(["o@o", "==="], 1000)
+  var game = walking_right(["o.@.o", "====="], 1000)
   while game.last_setback is none { game.advance() }
   expect game.last_setback?.mishap == :fell and game.seeds == [Cell { x: 0, y: 0 }]
   expect game.flier.cell() == game.nest and not game.flier.is_moving

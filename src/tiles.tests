@@ -22,11 +22,11 @@ test "a seed hides only half of a solid cell" {
 }
 
 test "the bird shows which way it faces, and leaves its nest behind" {
-  var game = Round.new(layout_with(["o.@", "==="]), 2, 100)
+  var game = Round.new(layout_with(["o..@", "===="]), 2, 100)
   game.command(:head(:left))
   game.advance()
   game.advance()
-  expect top_line(game) == `● ◄◆\/`
+  expect top_line(game) == `●   ◄◆\/`
 }
 
 type Move = steer(Command) | spin(Notch) | wait
