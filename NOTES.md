@@ -16,3 +16,21 @@
 5. I get a seed by reaching it and never lose it, and I win when I have them all.
 6. The string only unwinds, and not while I can't play.
 7. Every card can be won before its string runs out.
+
+## Other rules
+- There are ten frames a second, from each side of the card in turn.
+- The spin goes from 2 to 16, and a key moves its dial by 2. The spin starts to follow after four
+  frames, by one picture a frame, so a picture that has vanished never comes back.
+- A round waits for the first move, and any move also ends a pause.
+- The rim stops the bird at the top and sides. The bottom is open.
+- A flap lifts the bird two cells. On foot, it hops up a step of one cell by itself.
+- A picture that lands on the bird pushes it to a clear neighboring cell: one that was already clear
+  if there is one, trying up, forward, back and then down. With none, the bird is caged.
+- Falling off or being caged sends the bird back to its nest, where nothing is ever drawn, and costs
+  400 twists of string.
+- Each frame uses 8 twists, and one more for each lingering picture. The gauge's time is how long the
+  string would last at the present spin.
+- A last seed that's reached on the last twist wins.
+- A win earns three stars with half of the string left, two with a quarter, and otherwise one.
+- Every card is open from the start. Nothing is saved, so stars last until the program ends.
+- Escape also opens the menu, which abandons the round.
