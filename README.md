@@ -35,8 +35,8 @@ On the first card, press X four times, wait for the twigs to join, and press →
 - A solid cell's tile has the warning shade exactly when the cell will be clear in one of the next
   four frames, whatever the player does to the spin.
 - The bird is never inside anything solid. In flight it only steps to a clear cell beside its own.
-- A seed is gathered exactly when the bird has come within a cell of it while it isn't inside
-  something solid, and it stays gathered. A round is won exactly when no seed is left.
+- A seed is gathered exactly when the bird is on it or beside it (not diagonally) while the seed's
+  cell is clear, and it stays gathered. A round is won exactly when no seed is left.
 - The string gets shorter at every frame of a round, and no frame passes while the game is paused.
 
 ## What's only tested
