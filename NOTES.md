@@ -21,7 +21,8 @@
 - There are ten frames a second, from each side of the card in turn.
 - The spin goes from 2 to 16, and a key moves its dial by 2. The spin starts to follow after four
   frames, by one picture a frame, so a picture that has vanished never comes back.
-- A round waits for the first move, and any move also ends a pause.
+- A round waits for the first move, and any move also ends a pause. P isn't a move: before the first
+  one it pauses, and a second P goes back to waiting.
 - The rim stops the bird at the top and sides. The bottom is open.
 - A flap lifts the bird two cells. On foot, it hops up a step of one cell by itself.
 - A picture that lands on the bird pushes it to a clear neighboring cell: one that was already clear

@@ -3,8 +3,10 @@ import ./bird { Command }
 import ./deck { Level }
 import ./round { Notch, Round }
 
-// A round is `ready` until the player's first move.
-pub type Mode = choosing | ready | playing | paused
+// A round is `ready` until the player's first move, and a pause before that move leads back there.
+pub type Mode = choosing | ready | playing | paused(has_begun: Bool)
+
+pub spec fn is_under_way(mode: Mode) -> Bool { mode is :playing | :paused(true) }
 
 pub type Move = steer(Command) | spin(Notch)
 
@@ -18,6 +20,14 @@ pub type App {
   // For each card, since the program started.
   pub readonly best_stars: List<Stars>,
 }
+  // **A round waits for the first move.**
+  claim every method except [make_move] {
+    if is_under_way(@mode) { is_under_way(old @mode) }
+  }
+  // **Only a move or the pause key sets the toy going.**
+  claim every method except [make_move, toggle_pause] {
+    if @mode is :playing { old @mode is :playing }
+  }
 
 pub fn App.new() -> App {
   App {
@@ -30,7 +40,11 @@ pub fn App.new() -> App {
 
 pub fn App.level(self) -> read Level { deck.levels[@level_index] }
 
-pub fn App.open_menu(edit self) { @mode = :choosing }
+pub fn App.open_menu(edit self) {
+  claim @mode is :choosing
+
+  @mode = :choosing
+}
 
 // Moves through the menu, and goes round at its ends.
 pub fn App.choose(edit self, offset: Int) {
@@ -38,6 +52,8 @@ pub fn App.choose(edit self, offset: Int) {
 }
 
 pub fn App.start_round(edit self) {
+  claim @mode is :ready
+
   @game = deck.levels[@level_index].start()
   @mode = :ready
 }
@@ -57,11 +73,16 @@ pub fn App.go_on(edit self) {
   }
 }
 
-// Any move sets the toy going.
+// Any move sets the toy going, unless there's no round in sight to play.
 pub fn App.make_move(edit self, move: Move) {
   claim @game.twists == old @game.twists
+  claim if old @mode is :choosing or (old @game).outcome() is not none {
+    identical(self, old self)
+  } else {
+    @mode is :playing
+  }
 
-  if @game.outcome() is not none { return }
+  if @mode is :choosing or @game.outcome() is not none { return }
   @mode = :playing
   match move {
     :steer(command) => @game.command(command)
@@ -70,11 +91,23 @@ pub fn App.make_move(edit self, move: Move) {
 }
 
 pub fn App.pause(edit self) {
-  if @mode is :playing { @mode = :paused }
+  claim if old @mode is :playing { @mode is :paused(true) } else { @mode == old @mode }
+
+  if @mode is :playing { @mode = :paused(true) }
 }
 
 pub fn App.toggle_pause(edit self) {
-  @mode = if @mode is :playing { :paused } else { :playing }
+  // **The pause key pauses any round that isn't paused,** and then puts it back as it was.
+  claim (@mode is :paused(_)) == (old @mode is :ready | :playing)
+  claim is_under_way(@mode) == is_under_way(old @mode)
+  claim (@mode is :choosing) == (old @mode is :choosing)
+
+  @mode = match @mode {
+    :choosing => :choosing
+    :ready => :paused(false)
+    :playing => :paused(true)
+    :paused(has_begun) => if has_begun { :playing } else { :ready }
+  }
 }
 
 pub fn App.advance(edit self) {

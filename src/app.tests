@@ -2,6 +2,7 @@ import ./samples { layout_with }
 
 // Swaps in a round whose one seed is beside the nest, and wins it.
 fn App.win_with(edit self, twists: Size) {
+  @start_round()
   @game = Round.new(layout_with(["@o", "=="]), 2, twists)
   @make_move(:steer(:stop))
   @advance()
@@ -21,4 +22,12 @@ test "winning the last card leads back to the menu" {
   state.win_with(100)
   state.go_on()
   expect state.mode is :choosing and state.best_stars == [0, 0, 0, 0, 0, 1]
+}
+
+test "neither a move nor the pause key starts a round behind the menu" {
+  var state = App.new()
+  state.make_move(:spin(:faster))
+  state.toggle_pause()
+  state.advance()
+  expect state.mode is :choosing and state.game.scene.frame == 0 and state.game.dial == 2
 }

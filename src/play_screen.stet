@@ -94,7 +94,7 @@ fn message(state: App) -> Run {
     }
   }
 
-  if state.mode is :paused {
+  if state.mode is :paused(_) {
     return Run { text: "Paused. Press P to go on.", style: strong }
   }
 

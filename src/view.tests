@@ -77,6 +77,16 @@ test "P pauses the game, with the card still in sight" {
   expect not player.press("p", 1).contains("Paused") and player.state.game.scene.frame == 6
 }
 
+test "P before the first move pauses, and the toy still waits for that move afterward" {
+  var player = at_menu()
+  first = player.press("{down_arrow}{enter}")
+  expect first.contains("2. The Sliding Bars") and first.contains(" 25s")
+  paused = player.press("p", 40)
+  expect paused.contains("Paused") and paused.contains(" 25s")
+  expect player.press("p", 40) == first
+  expect not player.press("pz", 3).contains("Paused") and player.state.game.scene.frame == 3
+}
+
 test "the round ends when the string has unwound, and R or Enter winds it up again" {
   var player = at_first_card()
   first = player.screen()
