@@ -1,7 +1,8 @@
 // The game as a whole: which card is in the toy, whether it's being played, and the best results.
 import ./bird { Command }
 import ./deck { Level }
-import ./round { Notch, Round }
+import ./eye { is_next_frame }
+import ./round { Notch, Round, is_same_moment }
 
 // A round is `ready` until the player's first move, and a pause before that move leads back there.
 pub type Mode = choosing | ready | playing | paused(has_begun: Bool)
@@ -28,6 +29,8 @@ pub type App {
   claim every method except [make_move, toggle_pause] {
     if @mode is :playing { old @mode is :playing }
   }
+  // **Only a frame moves a round on.** The other two exceptions begin a new one.
+  claim every method except [advance, start_round, go_on] { is_same_moment(old @game, @game) }
 
 pub fn App.new() -> App {
   App {
@@ -113,6 +116,14 @@ pub fn App.toggle_pause(edit self) {
 pub fn App.advance(edit self) {
   // **Nothing moves, and no string is lost, unless the game is being played.**
   claim if old @mode is not :playing { identical(self, old self) }
+
+  // **Otherwise exactly one frame of the round is played,** so all that it claims holds here too.
+  claim if old @mode is :playing { identical(@game, (old @game).one_frame_later()) }
+  claim if old @mode is :playing and (old @game).outcome() is none {
+    is_next_frame(old @game.scene, @game.scene, old @game.dial)
+  }
+
+  claim @mode == old @mode
 
   if @mode is not :playing { return }
   @game.advance()

@@ -19,6 +19,7 @@ pub type Eye {
   pub readonly frame: Size,
   pub readonly spins: [Spin; warning_frames + 1],
 }
+  claim every ahead in 0..warning_frames { (@spins[ahead + 1] - @spins[ahead]).abs() <= 1 }
 
 // How a cell looks. `age` is how many frames ago it was last inked.
 pub type Look = clear | lasting(side: Side, age: Size) | vanishing
@@ -32,14 +33,24 @@ pub fn Eye.spin(self) -> Spin { @spins[0] }
 // Moves on a frame, and settles one more spin, a step closer to `wanted`. With only one more
 // picture at a time, none that has vanished can come back.
 pub fn Eye.advance(edit self, wanted: Spin) {
-  claim @frame == old @frame + 1 and identical(@card, old @card)
-  claim every ahead in 0..warning_frames { @spins[ahead] == (old @spins)[ahead + 1] }
-  claim @spins[warning_frames]
-    == (old @spins)[warning_frames] + (wanted - (old @spins)[warning_frames]).sign()
+  claim is_next_frame(old self, self, wanted)
+
+  // **A picture that has vanished never comes back.**
+  claim @frame - @spin() >= old @frame - old @spin()
 
   @frame += 1
   for ahead in 0..warning_frames { @spins[ahead] = @spins[ahead + 1] }
   @spins[warning_frames] += (wanted - @spins[warning_frames]).sign()
+}
+
+// Exactly one frame later, on the same card, with the spin a step closer to `wanted`. The warning
+// is only exact for a scene that moves on like this.
+pub spec fn is_next_frame(before: Eye, now: Eye, wanted: Spin) -> Bool {
+  last_settled = before.spins[warning_frames]
+  now.frame == before.frame + 1
+    and identical(now.card, before.card)
+    and every ahead in 0..warning_frames { now.spins[ahead] == before.spins[ahead + 1] }
+    and now.spins[warning_frames] == last_settled + (wanted - last_settled).sign()
 }
 
 pub fn Eye.is_solid(self, cell: Cell) -> Bool {
@@ -52,6 +63,8 @@ pub fn Eye.is_solid(self, cell: Cell) -> Bool {
 pub fn Eye.look(self, cell: Cell) -> Look {
   // **Anything solid is visible,** and nothing else is.
   claim (result is not :clear) == @is_solid(cell)
+  claim (result is :vanishing)
+    == (@is_solid(cell) and any ahead in 1..=warning_frames { @age_after(ahead, cell) is none })
 
   age = @age_after(0, cell) else return :clear
   for ahead in 1..=warning_frames {
@@ -77,8 +90,9 @@ fn Eye.age_after(self, ahead: Size, cell: Cell) -> Size? {
 }
 
 // **Nothing vanishes without a warning,** whatever spins the player asks for, and no warning is a
-// false alarm. This watches a cell through the warning time. It's only here for its claim.
-pub fn warning_is_exact(start: Eye, cell: Cell, wishes: [Spin; warning_frames]) -> Bool {
+// false alarm. This watches a cell through the warning time. It's only here for its claim, and
+// says 4 so that the warning can't be shortened unnoticed.
+pub fn warning_is_exact(start: Eye, cell: Cell, wishes: [Spin; 4]) -> Bool {
   claim result
 
   var later = copy start, has_vanished = false

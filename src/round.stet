@@ -1,7 +1,7 @@
 // One go at a card: gather its seeds before the string unwinds.
 import ./bird { Bird, Command, Mishap }
 import ./card { Card }
-import ./eye { Eye, Spin, max_spin, min_spin }
+import ./eye { Eye, Spin, is_next_frame, max_spin, min_spin }
 import ./grid { Cell, are_adjacent }
 
 // Nothing is ever drawn on the nest, so the bird can always go back to it.
@@ -39,6 +39,18 @@ pub type Round {
   claim is_sheltered(@scene.card.value, @nest)
   // **The bird is never inside anything solid.**
   claim not @scene.is_solid(@flier.cell())
+  // **Nothing happens between frames,** whatever keys are pressed.
+  claim every method except [advance] { is_same_moment(old self, self) }
+
+// Only what the player has asked for may differ.
+pub spec fn is_same_moment(before: Round, now: Round) -> Bool {
+  identical(now.scene, before.scene)
+    and now.flier.trail == before.flier.trail
+    and now.nest == before.nest
+    and now.seeds == before.seeds
+    and now.twists == before.twists
+    and now.last_setback == before.last_setback
+}
 
 pub fn Round.new(layout: Layout, spin: Spin, twists: Size) -> Round {
   Round {
@@ -62,9 +74,15 @@ pub fn Round.outcome(self) -> Outcome? {
 // How many more frames the string would last at the present spin.
 pub fn Round.frames_left(self) -> Int { @twists.ceil_div(twists_per_frame + @scene.spin()) }
 
-pub fn Round.command(edit self, command: Command) { @flier.obey(command) }
+pub fn Round.command(edit self, command: Command) {
+  claim @dial == old @dial
+
+  @flier.obey(command)
+}
 
 pub fn Round.turn_dial(edit self, notch: Notch) {
+  claim @dial == (old @dial + if notch is :faster { 2 } else { -2 }).clamp(2, 16)
+
   @dial = match notch {
     :slower => max(@dial - pictures_per_notch, min_spin)
     :faster => min(@dial + pictures_per_notch, max_spin)
@@ -75,6 +93,17 @@ pub fn Round.turn_dial(edit self, notch: Notch) {
 pub fn Round.advance(edit self) {
   // **The string only unwinds,** so every round ends, and then it stays as it ended.
   claim if (old self).outcome() is none { @twists < old @twists } else { identical(self, old self) }
+
+  // **The scene moves on by one frame,** on the same card, with its spin following the dial.
+  claim if (old self).outcome() is none { is_next_frame(old @scene, @scene, old @dial) }
+  claim @dial == old @dial
+
+  // **Nothing vanishes that wasn't in the warning shade.**
+  claim every cell: Cell {
+    if (old @scene).is_solid(cell) and not @scene.is_solid(cell) {
+      (old @scene).look(cell) is :vanishing
+    }
+  }
 
   // **A seed is gathered exactly when the bird reaches it,** and it stays gathered.
   claim if (old self).outcome() is none {
@@ -95,6 +124,13 @@ pub fn Round.advance(edit self) {
 
   @seeds.retain(seed => not can_peck(@flier, @scene, seed))
   @twists = max(@twists - used, 0)
+}
+
+// This is for claims, which can't call a method that edits.
+pub fn Round.one_frame_later(self) -> Round {
+  var later = copy self
+  later.advance()
+  later
 }
 
 // The beak reaches one cell, since it's hard to stop on an exact one. It can't reach into a smear.
