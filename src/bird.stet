@@ -1,7 +1,7 @@
 // How the bird moves through the solid scene.
 import ./card
 import ./eye { Eye, Look }
-import ./grid { Cell, Direction, are_adjacent }
+import ./grid { Cell, Direction, are_adjacent, rows }
 
 // A perch gives them all back, unless it's about to vanish. Without that exception, hopping between
 // passing twigs at the slowest spin would beat every bridge.
@@ -66,6 +66,10 @@ pub fn Bird.fly(edit self, before: Eye, now: Eye) -> Mishap? {
 
   // A mishap comes before any move, so going back to the nest never loses a seed on the trail.
   claim result is none or @trail.size == 1
+  claim if result is some(mishap) { can_befall(mishap, old @cell(), now) }
+
+  // It can't cross the card in a frame: a push, a hop up a step and a drift are the most it does.
+  claim @trail.size <= 5
 
   @trail = [@cell()]
   @start_flap()
@@ -87,6 +91,17 @@ pub fn Bird.fly(edit self, before: Eye, now: Eye) -> Mishap? {
 
 pub spec fn has_entered_only_clear_cells(trail: [Cell], scene: Eye) -> Bool {
   every at in 1..trail.size { not scene.is_solid(trail[at]) }
+}
+
+// A bird only falls from the bottom row, and is only caged with something solid on it and in every
+// cell beside it.
+pub spec fn can_befall(mishap: Mishap, cell: Cell, scene: Eye) -> Bool {
+  match mishap {
+    :fell => cell.y == rows - 1
+    :caged => scene.is_solid(cell) and every other: Cell {
+      if are_adjacent(cell, other) { scene.is_solid(other) }
+    }
+  }
 }
 
 pub fn Bird.is_perched(self, scene: Eye) -> Bool { @perch(scene) is not :clear }

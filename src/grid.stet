@@ -18,6 +18,12 @@ pub table Direction | dx: Int | dy: Int {
 // Returns none at the card's edge.
 pub fn Cell.neighbor(self, direction: Direction) -> Cell? {
   claim if result is some(next) { are_adjacent(self, next) }
+  claim (result is none) == match direction {
+    :left => @x == 0
+    :right => @x == columns - 1
+    :up => @y == 0
+    :down => @y == rows - 1
+  }
 
   Cell { x: try Column.of(@x + direction.dx), y: try Row.of(@y + direction.dy) }
 }

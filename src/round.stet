@@ -1,5 +1,5 @@
 // One go at a card: gather its seeds before the string unwinds.
-import ./bird { Bird, Command, Mishap }
+import ./bird { Bird, Command, Mishap, can_befall, has_entered_only_clear_cells }
 import ./card { Card }
 import ./eye { Eye, Spin, is_next_frame, max_spin, min_spin }
 import ./grid { Cell, are_adjacent }
@@ -39,6 +39,7 @@ pub type Round {
   claim is_sheltered(@scene.card.value, @nest)
   // **The bird is never inside anything solid.**
   claim not @scene.is_solid(@flier.cell())
+  claim if @last_setback is some(setback) { setback.frame <= @scene.frame }
   // **Nothing happens between frames,** whatever keys are pressed.
   claim every method except [advance] { is_same_moment(old self, self) }
 
@@ -105,6 +106,18 @@ pub fn Round.advance(edit self) {
     }
   }
 
+  // **The bird goes on from where it was, through clear cells,** unless a real mishap, which the
+  // player is told of, sends it to the nest.
+  claim if (old self).outcome() is none {
+    if @mishap_now() is some(mishap) {
+      can_befall(mishap, old @flier.cell(), @scene) and @flier.trail == [@nest]
+    } else {
+      @flier.trail[0] == old @flier.cell() and has_entered_only_clear_cells(@flier.trail, @scene)
+    }
+  }
+
+  claim @nest == old @nest
+
   // **A seed is gathered exactly when the bird reaches it,** and it stays gathered.
   claim if (old self).outcome() is none {
     every cell: Cell {
@@ -124,6 +137,15 @@ pub fn Round.advance(edit self) {
 
   @seeds.retain(seed => not can_peck(@flier, @scene, seed))
   @twists = max(@twists - used, 0)
+}
+
+// The mishap in the frame that has just been played, if there was one.
+spec fn Round.mishap_now(self) -> Mishap? {
+  if @last_setback is some(setback) and setback.frame == @scene.frame {
+    setback.mishap
+  } else {
+    none
+  }
 }
 
 // This is for claims, which can't call a method that edits.
