@@ -21,7 +21,12 @@ pub type App {
   // For each card, since the program started.
   pub readonly best_stars: List<Stars>,
 }
-  // **A round waits for the first move.**
+  // The round in sight is on the card that's named above it, and that gets its stars.
+  claim @level_index < deck.levels.size
+  claim @mode is :choosing
+    or identical(@game.scene.card.value, deck.levels[@level_index].layout.card)
+  // **A round waits for the first move,** just as its card lays it out.
+  claim if @mode is :ready | :paused(false) { deck.levels[@level_index].is_at_start(@game) }
   claim every method except [make_move] {
     if is_under_way(@mode) { is_under_way(old @mode) }
   }
@@ -51,11 +56,13 @@ pub fn App.open_menu(edit self) {
 
 // Moves through the menu, and goes round at its ends.
 pub fn App.choose(edit self, offset: Int) {
-  @level_index = (@level_index + offset).floor_mod(deck.levels.size)
+  if @mode is :choosing {
+    @level_index = (@level_index + offset).floor_mod(deck.levels.size)
+  }
 }
 
 pub fn App.start_round(edit self) {
-  claim @mode is :ready
+  claim @mode is :ready and @level_index == old @level_index
 
   @game = deck.levels[@level_index].start()
   @mode = :ready
@@ -65,10 +72,18 @@ pub fn App.is_last_card(self) -> Bool { @level_index == deck.levels.size - 1 }
 
 // Once a round is over, goes on to the next card, or to another try at this one.
 pub fn App.go_on(edit self) {
+  // A round that isn't over is left alone.
+  claim if (old @game).outcome() is none {
+    identical(self, old self)
+  } else {
+    @mode is :ready | :choosing
+  }
+
   outcome = @game.outcome() else return
   match outcome {
     :won if @is_last_card() => @open_menu()
     :won => {
+      @open_menu()
       @choose(1)
       @start_round()
     }

@@ -1,25 +1,25 @@
-import ./samples { layout_with }
+import ./round { Layout }
 
-// Swaps in a round whose one seed is beside the nest, and wins it.
-fn App.win_with(edit self, twists: Size) {
-  @start_round()
-  @game = Round.new(layout_with(["@o", "=="]), 2, twists)
-  @make_move(:steer(:stop))
-  @advance()
+// Swaps in a round whose one seed is in the nest, and wins it.
+fn win_with(edit state: App, twists: Size) {
+  state.start_round()
+  state.make_move(:steer(:stop))
+  state.game = Round.new(Layout { ..state.level().layout, seeds: [state.game.nest] }, 2, twists)
+  state.advance()
 }
 
 test "a worse win doesn't replace a better one" {
   var state = App.new()
-  state.win_with(4000)
+  win_with(edit state, 4000)
   expect state.best_stars == [2, 0, 0, 0, 0, 0]
-  state.win_with(100)
+  win_with(edit state, 100)
   expect state.stars() == 1 and state.best_stars == [2, 0, 0, 0, 0, 0]
 }
 
 test "winning the last card leads back to the menu" {
   var state = App.new()
   state.choose(-1)
-  state.win_with(100)
+  win_with(edit state, 100)
   state.go_on()
   expect state.mode is :choosing and state.best_stars == [0, 0, 0, 0, 0, 1]
 }
@@ -30,4 +30,11 @@ test "neither a move nor the pause key starts a round behind the menu" {
   state.toggle_pause()
   state.advance()
   expect state.mode is :choosing and state.game.scene.frame == 0 and state.game.dial == 2
+}
+
+test "another card can only be chosen from the menu" {
+  var state = App.new()
+  state.start_round()
+  state.choose(1)
+  expect state.level_index == 0
 }

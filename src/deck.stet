@@ -12,6 +12,10 @@ pub data Level { name: Text, hint: Text, spin: Spin, twists: Size, layout: Layou
 
 pub fn Level.start(self) -> Round { Round.new(@layout, @spin, @twists) }
 
+pub spec fn Level.is_at_start(self, game: Round) -> Bool {
+  round.is_start_of(game, @layout, @spin, @twists)
+}
+
 pub const levels: List<Level> = [
   passing_twig,
   sliding_bars,

@@ -54,6 +54,8 @@ pub spec fn is_same_moment(before: Round, now: Round) -> Bool {
 }
 
 pub fn Round.new(layout: Layout, spin: Spin, twists: Size) -> Round {
+  claim is_start_of(result, layout, spin, twists)
+
   Round {
     scene: Eye.new(layout.card, spin),
     flier: Bird.new(layout.nest),
@@ -62,6 +64,18 @@ pub fn Round.new(layout: Layout, spin: Spin, twists: Size) -> Round {
     twists,
     dial: spin,
   }
+}
+
+pub spec fn is_start_of(game: Round, layout: Layout, spin: Spin, twists: Size) -> Bool {
+  identical(game.scene.card.value, layout.card)
+    and game.scene.frame == 0
+    and every settled in game.scene.spins { settled == spin }
+    and game.dial == spin
+    and game.nest == layout.nest
+    and game.flier.trail == [layout.nest]
+    and game.seeds == layout.seeds
+    and game.twists == twists
+    and game.last_setback is none
 }
 
 // A last seed that's reached on the last twist still counts.
@@ -94,6 +108,11 @@ pub fn Round.turn_dial(edit self, notch: Notch) {
 pub fn Round.advance(edit self) {
   // **The string only unwinds,** so every round ends, and then it stays as it ended.
   claim if (old self).outcome() is none { @twists < old @twists } else { identical(self, old self) }
+
+  // A frame costs just what NOTES.md says, so no slip can end a round early.
+  claim if (old self).outcome() is none {
+    @twists == max(old @twists - 8 - @scene.spin() - if @mishap_now() is none { 0 } else { 400 }, 0)
+  }
 
   // **The scene moves on by one frame,** on the same card, with its spin following the dial.
   claim if (old self).outcome() is none { is_next_frame(old @scene, @scene, old @dial) }
