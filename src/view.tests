@@ -1,41 +1,7 @@
-// A Session runs the view with no terminal.
-
-const enter = "\r"
-const up_arrow = "\x1b[A"
-const left_arrow = "\x1b[D"
-const right_arrow = "\x1b[C"
-const down_arrow = "\x1b[B"
-
-data Player { state: App, session: ui.Session }
-
-fn at_menu() -> Player {
-  Player { state: App.new(), session: ui.Session.new((80, 24)) }
-}
-
-fn at_first_card() -> Player {
-  var player = at_menu()
-  _ = player.press(enter)
-  player
-}
-
-fn Player.screen(edit self) -> Text {
-  @session.render((edit provider) => with ui.View = edit provider { show(edit @state) }).text()
-}
-
-// Types the keys, lets this many frames go by, and returns the screen.
-fn Player.press(edit self, keys: Str, frames: Int = 0) -> Text {
-  _ = @screen()
-  @session.send_keys(keys)
-  for _ in 0..frames {
-    _ = @screen()
-    @session.advance(frame_time)
-  }
-
-  @screen()
-}
+import ./keyboard { at_card, at_menu, down_arrow, enter, left_arrow, right_arrow, up_arrow }
 
 test "the toy waits for the first move" {
-  var player = at_first_card()
+  var player = at_card(0)
   first = player.screen()
   expect first.contains("1. The Passing Twig") and first.contains("Spin faster with X")
   expect player.press("", 20) == first
@@ -43,7 +9,7 @@ test "the toy waits for the first move" {
 }
 
 test "X speeds the card up until the twigs make a bridge, and Z slows it" {
-  var player = at_first_card()
+  var player = at_card(0)
   expect player.press("xX+=").contains("Spin ▮▮·············· 2→10")
   screen = player.press("", 12)
   expect screen.contains("Spin ▮▮▮▮▮▮▮▮▮▮······ 10 ") and screen.contains("▓▓".repeat(26))
@@ -51,7 +17,7 @@ test "X speeds the card up until the twigs make a bridge, and Z slows it" {
 }
 
 test "the gauges show flaps, seeds and string" {
-  var player = at_first_card()
+  var player = at_card(0)
   expect player.screen().contains("String §§§§§§§§§§§§§§§§§§ 120s")
   expect player.press(" ", 1).contains("Flaps ▲▲·")
   _ = player.press("xxxx", 12)
@@ -59,7 +25,7 @@ test "the gauges show flaps, seeds and string" {
 }
 
 test "a fall is explained for a little while" {
-  var player = at_first_card()
+  var player = at_card(0)
   _ = player.press(right_arrow)
   for _ in 0..100 {
     if player.press("", 1).contains("You fell off the card") { break }
@@ -70,7 +36,7 @@ test "a fall is explained for a little while" {
 }
 
 test "P pauses the game, with the card still in sight" {
-  var player = at_first_card()
+  var player = at_card(0)
   _ = player.press("x", 5)
   paused = player.press("p")
   expect paused.contains("Paused") and paused.contains("◆►") and player.press("", 20) == paused
@@ -88,7 +54,7 @@ test "P before the first move pauses, and the toy still waits for that move afte
 }
 
 test "the round ends when the string has unwound, and R or Enter winds it up again" {
-  var player = at_first_card()
+  var player = at_card(0)
   first = player.screen()
   last = player.press("xxxxxxx", 510)
   expect last.contains("The string has unwound") and last.contains("──────────────────   0s")
@@ -97,7 +63,7 @@ test "the round ends when the string has unwound, and R or Enter winds it up aga
 }
 
 test "a terminal that's too small for the whole card pauses the game" {
-  var player = at_first_card()
+  var player = at_card(0)
   _ = player.press("x", 5)
   player.session.resize(each((77, 24), (78, 23)))
   expect player.press("x", 20).contains("at least 78 by 24")
@@ -107,7 +73,7 @@ test "a terminal that's too small for the whole card pauses the game" {
 }
 
 test "a terminal of any size can be drawn on, and Q quits" (columns: u8, rows: u8) {
-  var player = at_first_card()
+  var player = at_card(0)
   player.session.resize((Int(columns), Int(rows)))
   _ = player.press("xq", 1)
   expect player.session.has_quit()
@@ -129,7 +95,7 @@ test "the toy on the menu shows the bird, then the cage, then both" {
 }
 
 test "the first card can be won from the keyboard, which earns stars and leads to the second" {
-  var player = at_first_card()
+  var player = at_card(0)
   _ = player.press("xxxxx", 14)
   _ = player.press(right_arrow, 74)
   _ = player.press(" ", 2)
@@ -144,7 +110,7 @@ test "the first card can be won from the keyboard, which earns stars and leads t
 }
 
 test "Enter does nothing in the middle of a round" {
-  var player = at_first_card()
+  var player = at_card(0)
   expect player.press("x", 5) == player.press(enter)
 }
 

@@ -1,0 +1,42 @@
+// Plays the game by its keys. A Session runs the view with no terminal.
+import extra/term_ui as ui
+import extra/tui { Frame }
+import ./app { App }
+import ./round { frame_time }
+import ./view
+
+pub const enter = "\r"
+pub const up_arrow = "\x1b[A"
+pub const left_arrow = "\x1b[D"
+pub const right_arrow = "\x1b[C"
+pub const down_arrow = "\x1b[B"
+
+pub data Player { state: App, session: ui.Session }
+
+pub fn at_menu() -> Player {
+  Player { state: App.new(), session: ui.Session.new((80, 24)) }
+}
+
+pub fn at_card(index: Size) -> Player {
+  var player = at_menu()
+  _ = player.press(down_arrow.repeat(index) + enter)
+  player
+}
+
+pub fn Player.render(edit self) -> Frame {
+  @session.render((edit provider) => with ui.View = edit provider { view.show(edit @state) })
+}
+
+pub fn Player.screen(edit self) -> Text { @render().text() }
+
+// Types the keys, lets this many frames go by, and returns the screen.
+pub fn Player.press(edit self, keys: Str, frames: Int = 0) -> Text {
+  _ = @screen()
+  @session.send_keys(keys)
+  for _ in 0..frames {
+    _ = @screen()
+    @session.advance(frame_time)
+  }
+
+  @screen()
+}

@@ -1,0 +1,59 @@
+// An Onlooker checks the whole card at every frame, so these tests only have to bring up each thing
+// that might get in its way.
+import ./deck
+import ./keyboard { down_arrow, left_arrow, right_arrow, up_arrow }
+import ./onlooker { watch_card }
+
+test "every card is in full sight at every spin, and nothing on it vanishes unwarned" {
+  index = each(0..deck.levels.size)
+  var watcher = watch_card(index, (78, 24))
+  expect watcher.press("xxxxxxx", 20).contains(" 16 ")
+  expect watcher.press("zzzzzzz", 24).contains("Spin ▮▮·")
+  expect watcher.press("xxxxxxx", 18).contains(" 16 ")
+}
+
+test "every card is in full sight while it waits, is paused, and runs out of string" {
+  index = each(0..deck.levels.size)
+  var watcher = watch_card(index, each((78, 24), (131, 45)))
+  expect watcher.press("").contains(deck.levels[index].hint)
+  expect watcher.press("p").contains("Paused")
+  expect watcher.press("x").contains(deck.levels[index].hint)
+  expect watcher.press("p").contains("Paused")
+  _ = watcher.press("p")
+  while watcher.player.state.game.frames_left() > 3 { watcher.look_away(1) }
+  expect watcher.press("", 3).contains("The string has unwound")
+}
+
+test "the card is in full sight when the bird has fallen" {
+  var watcher = watch_card(0)
+  _ = watcher.press(right_arrow)
+  while watcher.player.state.game.last_setback is none { watcher.look_away(1) }
+  expect watcher.press("").contains("You fell off the card")
+}
+
+test "the card is in full sight when a rising twig, smeared into a pillar, has caged the bird" {
+  var watcher = watch_card(3)
+  _ = watcher.press("zzzz{right_arrow}", 10)
+  expect watcher.press("{down_arrow}xxxxxxx", 12).contains("You were caged")
+}
+
+table Key | typed: Text {
+  left    | left_arrow
+  right   | right_arrow
+  flap    | up_arrow
+  stop    | down_arrow
+  slower  | "z"
+  faster  | "x"
+  pause   | "p"
+}
+
+test "whatever keys are pressed, the whole card is in sight" (
+  choice: u8,
+  spare_columns: u8,
+  spare_rows: u8,
+  keys: List<Key>,
+) {
+  terminal = (78 + Int(spare_columns) % 8, 24 + Int(spare_rows) % 8)
+  var watcher = watch_card(Int(choice) % deck.levels.size, terminal)
+  for key in keys.first_items(12) { _ = watcher.press(key.typed, 3) }
+}
