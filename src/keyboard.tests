@@ -11,7 +11,7 @@ pub const left_arrow = "\x1b[D"
 pub const right_arrow = "\x1b[C"
 pub const down_arrow = "\x1b[B"
 
-pub data Player { state: App, session: ui.Session }
+pub data Player { state: App, session: ui.Session, columns: Int = 80, rows: Int = 24 }
 
 pub fn at_menu() -> Player {
   Player { state: App.new(), session: ui.Session.new((80, 24)) }
@@ -24,7 +24,14 @@ pub fn at_card(index: Size) -> Player {
 }
 
 pub fn Player.render(edit self) -> Frame {
-  @session.render((edit provider) => with ui.View = edit provider { view.show(edit @state) })
+  @session.render((edit provider) => with ui.View = edit provider {
+    view.show(edit @state, @columns, @rows)
+  })
+}
+
+pub fn Player.resize(edit self, terminal: (Int, Int)) {
+  (@columns, @rows) = terminal
+  @session.resize(terminal)
 }
 
 pub fn Player.screen(edit self) -> Text { @render().text() }

@@ -22,7 +22,10 @@ fn run_on_screen() -> ui.Ending {
     ui.run(
       edit app,
       ui.Options { uses_mouse: false },
-      (edit draft, edit provider) => with ui.View = edit provider { view.show(edit draft) },
+      (edit draft, edit provider) => with ui.View = edit provider {
+        (columns, rows) = ScreenIo.size()
+        view.show(edit draft, columns, rows)
+      },
     )
   })
 

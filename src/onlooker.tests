@@ -19,7 +19,7 @@ pub data Onlooker { player: Player, seen: List<List<Sight>> = [] }
 
 pub fn watch_card(index: Size, terminal: (Int, Int) = (80, 24)) -> Onlooker {
   var onlooker = Onlooker { player: keyboard.at_card(index) }
-  onlooker.player.session.resize(terminal)
+  onlooker.player.resize(terminal)
   _ = onlooker.look()
   onlooker
 }

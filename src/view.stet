@@ -7,18 +7,24 @@ import ./play_screen { height, width }
 import ./round { frame_time }
 
 // This runs again after every key or timer, so it only changes the state inside a handler.
-pub fn show(edit state: App) {
+//
+// It's given the terminal's size because `ui.with_size` has the size from the last drawing, and
+// would let a frame be played after the terminal had shrunk.
+pub fn show(edit state: App, columns: Int, rows: Int) {
+  // **A frame is only played on a beat of the timer, with room to see it,** and only one at a time.
+  claim before App.advance(_) { last ui.every(_, period) returned true and period == 100ms }
+  claim App.advance.calls.size <= 1
+  claim if columns < 78 or rows < 24 { App.advance never called }
+
   if is_letter_pressed('q') { ui.quit() }
 
-  ui.with_size((columns, rows) => {
-    if columns >= width and rows >= height {
-      if state.mode is :choosing { menu(edit state) } else { play(edit state) }
-    } else {
-      // Part of the card would be out of sight, so the game waits.
-      if ui.every("too small", frame_time) { state.pause() }
-      ui.text("Make the terminal at least {width} by {height}, or press Q to quit.")
-    }
-  })
+  if columns >= width and rows >= height {
+    if state.mode is :choosing { menu(edit state) } else { play(edit state) }
+  } else {
+    // Part of the card would be out of sight, so the game waits.
+    if ui.every("too small", frame_time) { state.pause() }
+    ui.text("Make the terminal at least {width} by {height}, or press Q to quit.")
+  }
 }
 
 fn menu(edit state: App) {

@@ -65,16 +65,16 @@ test "the round ends when the string has unwound, and R or Enter winds it up aga
 test "a terminal that's too small for the whole card pauses the game" {
   var player = at_card(0)
   _ = player.press("x", 5)
-  player.session.resize(each((77, 24), (78, 23)))
+  player.resize(each((77, 24), (78, 23)))
   expect player.press("x", 20).contains("at least 78 by 24")
-  player.session.resize((78, 24))
+  player.resize((78, 24))
   expect player.press("", 20).contains("Paused") and player.state.game.scene.frame == 5
   expect player.state.game.dial == 4
 }
 
 test "a terminal of any size can be drawn on, and Q quits" (columns: u8, rows: u8) {
   var player = at_card(0)
-  player.session.resize((Int(columns), Int(rows)))
+  player.resize((Int(columns), Int(rows)))
   _ = player.press("xq", 1)
   expect player.session.has_quit()
 }
@@ -135,4 +135,96 @@ test "no keys, even in a burst, keep the game from being drawn" (bursts: List<(u
     keys = every_key[first % every_key.size] + every_key[second % every_key.size]
     expect player.press(keys, 1).contains("Q quit")
   }
+}
+
+// What may happen to the game. A stall is a machine that's too busy, or Ctrl-Z, for a minute.
+type Event = move | pause_key | retry | menu_key | enter_key | beat | stall | shrink | grow
+
+// When the toy turns, as NOTES.md has it.
+data Model {
+  is_in_menu: Bool = false,
+  has_moved: Bool = false,
+  is_paused: Bool = false,
+  frames: Int = 0,
+  is_too_small: Bool = false,
+}
+
+fn Model.follow(edit self, event: Event) {
+  is_running = @has_moved and not @is_paused and not @is_in_menu
+  match event {
+    :shrink => @is_too_small = true
+    :grow => @is_too_small = false
+    :beat | :stall if is_running and @is_too_small => @is_paused = true
+    :beat | :stall if is_running => @frames += 1
+    _ if @is_too_small => {}
+    :enter_key if @is_in_menu => self = Model {}
+    _ if @is_in_menu => {}
+    :move => (@has_moved, @is_paused) = (true, false)
+    :pause_key => @is_paused = not @is_paused
+    :retry => self = Model {}
+    :menu_key => @is_in_menu = true
+    :enter_key | :beat | :stall => {}
+  }
+}
+
+fn undergo(edit player: keyboard.Player, event: Event) {
+  match event {
+    :move => player.session.send_keys(down_arrow)
+    :pause_key => player.session.send_keys("p")
+    :retry => player.session.send_keys("r")
+    :menu_key => player.session.send_keys("m")
+    :enter_key => player.session.send_keys(enter)
+    :beat => player.session.advance(100ms)
+    :stall => player.session.advance(1m)
+    :shrink => player.resize((78, 23))
+    :grow => player.resize((78, 24))
+  }
+}
+
+fn check_against_model(events: [Event]) {
+  var player = at_card(0), model = Model {}
+  for event in events {
+    undergo(edit player, event)
+    model.follow(event)
+    screen = player.screen()
+    expect player.state.game.scene.frame == model.frames
+    expect screen.contains("Paused")
+      == (model.is_paused and not model.is_in_menu and not model.is_too_small)
+    if not model.is_in_menu {
+      level = player.state.level()
+      expect player.state.game.twists == level.twists - model.frames * (8 + level.spin)
+    }
+  }
+}
+
+test "the string only unwinds after a move, unpaused and in sight" (events: List<Event>) {
+  check_against_model(events.first_items(40))
+}
+
+test "the model agrees on any three events, before or after the first move" {
+  first = each(Event.move, Event.beat)
+  for second in Event.all {
+    for third in Event.all {
+      for fourth in Event.all { check_against_model([first, second, third, fourth, :beat]) }
+    }
+  }
+}
+
+test "a frame that falls due before a shrunken terminal is redrawn isn't played" {
+  var player = at_card(0)
+  _ = player.press("x", 5)
+  player.resize((78, 23))
+  player.session.advance(frame_time)
+  expect player.screen().contains("at least 78 by 24") and player.state.game.scene.frame == 5
+}
+
+test "there are ten frames a second, however fast keys are pressed" {
+  var player = at_card(0)
+  for _ in 0..100 {
+    _ = player.press(down_arrow)
+    player.session.advance(10ms)
+  }
+
+  _ = player.screen()
+  expect player.state.game.scene.frame == 10
 }
