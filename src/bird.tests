@@ -101,6 +101,35 @@ test "against a wall, it slips past a thin bar, and is caged by a smeared one" {
   expect fast.run(10) == :caged
 }
 
+// Returns where the bird is pushed to, when this iron suddenly appears on and around it.
+fn caught_by_iron(corner: [Str], heading: Heading) -> (Int, Int) {
+  before = Eye.new(card_with([]), 2)
+  now = Eye.new(card_with(corner), 2)
+  var flier = Bird.new(Cell { x: 1, y: 1 })
+  flier.obey(:head(heading))
+  flier.obey(:stop)
+  expect flier.fly(before, now) is none
+  (flier.cell().x, flier.cell().y)
+}
+
+test "a picture pushes it up, or else forward, back or down" {
+  heading = each(Heading.left, Heading.right)
+  (forward, back) = if heading is :left { (0, 2) } else { (2, 0) }
+  blocked_ahead = if heading is :left { "##." } else { ".##" }
+  expect caught_by_iron(["...", ".#."], heading) == (1, 0)
+  expect caught_by_iron([".#.", ".#."], heading) == (forward, 1)
+  expect caught_by_iron([".#.", blocked_ahead], heading) == (back, 1)
+  expect caught_by_iron([".#.", "###"], heading) == (1, 2)
+}
+
+test "the rim stops it at the top and on the right" {
+  var flight = start(["", "", "=".repeat(grid.columns)], 36, 1)
+  flight.flier.obey(:head(:right))
+  flight.flier.obey(:flap)
+  expect flight.run(4) is none and flight.place() == (37, 0)
+  expect flight.run(20) is none and flight.place() == (37, 1)
+}
+
 test "with nothing below, it falls off the card" {
   var flight = start([], 3, 0)
   expect flight.run(40) == :fell and flight.place() == (3, grid.rows - 1)

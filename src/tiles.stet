@@ -37,6 +37,11 @@ fn ink_at(scene: Eye, cell: Cell) -> Ink {
   claim (result.fill is :warning) == (scene.look(cell) is :vanishing)
   claim (result.style == warning_style) == (result.fill is :warning)
 
+  // No shade is lost against its background, and the glyphs say the same without any color.
+  claim result.style.color != result.style.background
+  claim (result.fill.glyph != " ") == scene.is_solid(cell)
+  claim (result.fill.glyph == "░") == (scene.look(cell) is :vanishing)
+
   match scene.look(cell) {
     :clear => Ink { fill: :air, style: Style { background: paper } }
     :vanishing => Ink { fill: :warning, style: warning_style }

@@ -109,6 +109,24 @@ test "the first card can be won from the keyboard, which earns stars and leads t
   expect player.press("m").contains("1. The Passing Twig      ★★★")
 }
 
+test "a key's other forms do the same as the one that's named on the screen" {
+  (named, other) =
+    each((" ", up_arrow), ("z", "Z"), ("z", "-"), ("p", "P"), ("r", "R"), ("m", "M"), ("m", "\x1b"))
+
+  screens = [named, other, ""].map(keys => {
+    var player = at_card(0)
+    _ = player.press("x", 5)
+    player.press(keys, 1)
+  })
+
+  expect screens[0] == screens[1] and screens[0] != screens[2]
+}
+
+test "Space starts a card too" {
+  var player = at_menu()
+  expect player.press(" ").contains("Spin faster with X") and player.state.mode is :ready
+}
+
 test "Enter does nothing in the middle of a round" {
   var player = at_card(0)
   expect player.press("x", 5) == player.press(enter)
