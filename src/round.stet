@@ -135,6 +135,7 @@ pub fn Round.advance(edit self) {
     }
   }
 
+  claim if (old self).outcome() is none { @flier.trail.size <= 5 }
   claim @nest == old @nest
 
   // **A seed is gathered exactly when the bird reaches it,** and it stays gathered.
