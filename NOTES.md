@@ -23,6 +23,8 @@
   frames, by one picture a frame, so a picture that has vanished never comes back.
 - A round waits for the first move, and any move also ends a pause. P isn't a move: before the first
   one it pauses, and a second P goes back to waiting.
+- A terminal that's smaller than 78 by 24 pauses a round that's under way, and only Q works until it's
+  larger. Time that the program misses, as after Ctrl-Z, isn't made up.
 - The rim stops the bird at the top and sides. The bottom is open.
 - A flap lifts the bird two cells. On foot, it hops up a step of one cell by itself.
 - A picture that lands on the bird pushes it to a clear neighboring cell: one that was already clear
