@@ -1,6 +1,7 @@
 // These tests run the real main on a fake terminal. Time is simulated, so waiting takes no time.
 import sockets { FakeSignals }
 import system { FakeEnv, FakeLog, FakeStdin, FakeStdout }
+import tasks
 import unix { FakeTerminal }
 import extra/tui
 
@@ -40,6 +41,19 @@ test "it says so if there's no terminal" {
 
 const end_of_drawing = "\x1b[?2026l"
 
+// What the terminal has shown after each drawing. A space may be sent as a move of the cursor, so
+// this reads the output as a terminal would.
+fn screens_shown() -> List<Text> {
+  var pane = tui.Pane.new(80, 24, 0), screens = List<Text>()
+  drawings = Stdout.out.utf8_lossy().split_text(end_of_drawing).map(drawing => "{drawing}")
+  for drawing in drawings[..drawings.size - 1] {
+    _ = pane.push("{drawing}{end_of_drawing}".bytes)
+    screens.push(pane.frame(0).text())
+  }
+
+  screens
+}
+
 test "shrinking the terminal pauses the game" {
   run_as_written()
   Stdin.after(1s, "\rx")
@@ -50,13 +64,37 @@ test "shrinking the terminal pauses the game" {
 
   Stdin.after(4s, "q")
   expect main() == 0
-
-  // A space may be sent as a move of the cursor, so this reads the output as a terminal would.
-  var pane = tui.Pane.new(80, 24, 0), shown = ""
-  for drawing in Stdout.out.utf8_lossy().split_text(end_of_drawing) {
-    _ = pane.push("{drawing}{end_of_drawing}".bytes)
-    shown.add(pane.frame(0).text())
-  }
-
+  shown = screens_shown().join("\n")
   expect shown.contains("at least 78 by 24") and shown.contains("Paused")
+}
+
+data Freeze { start: Duration, end: Duration }
+
+// A terminal that takes no output during its freezes, as over a bad connection.
+type FreezingTerminal { opened: MonotonicTime, freezes: List<Freeze> }
+
+FreezingTerminal is Stdout {
+  forward write, flush
+
+  fn write_unbuffered(self, data: [u8], more_ms: Int) -> Stdout.write_unbuffered {
+    now = Clock.monotonic() - @opened
+    thaw = @freezes.first_where(freeze => freeze.start <= now < freeze.end)?.end
+    if thaw is some(end) and tasks.sleep(end - now) is not :woke { return :canceled }
+    Stdout.write_unbuffered(data, more_ms)
+  }
+}
+
+fn run_with_freezes(freezes: [Freeze]) -> u8 {
+  with Stdout = FreezingTerminal { opened: Clock.monotonic(), freezes } { main() }
+}
+
+test "no string is lost while the terminal is frozen" {
+  run_as_written()
+  Stdin.after(1s, "\r\x1b[B")
+  Stdin.after(33500ms, "q")
+  expect run_with_freezes([Freeze { start: 2s, end: 32s }]) == 0
+
+  // Of the 120 seconds of string, the player could only see two and a half go by.
+  screens = screens_shown()
+  expect screens[screens.size - 1].lines()[21].words().last() == "118s"
 }
