@@ -4,6 +4,7 @@ import system { FakeEnv, FakeLog, FakeStdin, FakeStdout }
 import tasks
 import unix { FakeTerminal }
 import extra/tui
+import ./keyboard { down_arrow, enter }
 
 with Env = FakeEnv.new(),
   Log = FakeLog.new(),
@@ -90,11 +91,41 @@ fn run_with_freezes(freezes: [Freeze]) -> u8 {
 
 test "no string is lost while the terminal is frozen" {
   run_as_written()
-  Stdin.after(1s, "\r\x1b[B")
+  Stdin.after(1s, "{enter}{down_arrow}")
   Stdin.after(33500ms, "q")
   expect run_with_freezes([Freeze { start: 2s, end: 32s }]) == 0
 
   // Of the 120 seconds of string, the player could only see two and a half go by.
   screens = screens_shown()
   expect screens[screens.size - 1].lines()[21].words().last() == "118s"
+}
+
+// How long the terminal works, and then how long it's frozen, in steps of 10 ms.
+data Spell { working: u8, frozen: u8 }
+
+test "however the terminal freezes, it's shown every frame in turn, and the game goes on after" (
+  spells: List<Spell>,
+) {
+  run_as_written()
+  var freezes = List<Freeze>(), time = 1s
+  for spell in spells.first_items(4) {
+    start = time + 10ms * Int(spell.working)
+    time = start + 10ms * Int(spell.frozen)
+    freezes.push(Freeze { start, end: time })
+  }
+
+  // Both sides of the third card move, so no frame looks like the one before.
+  Stdin.after(500ms, "{down_arrow}{down_arrow}{enter}{down_arrow}")
+  Stdin.after(time + 1s, "q")
+  expect run_with_freezes(freezes) == 0
+  var shown = screens_shown().filter(screen => screen.contains("Flaps"))
+  shown.dedup()
+
+  var player = keyboard.at_card(2)
+  expect shown[0] == player.press(down_arrow)
+  for screen in shown[1..] { expect screen == player.press("", 1) }
+
+  // Each freeze may also cost the beat that it ends in.
+  time_in_sight = time + 500ms - freezes.sum(freeze => (freeze.end - freeze.start).ms()) * 1ms
+  expect shown.size >= time_in_sight.ms() / 100 - freezes.size
 }
