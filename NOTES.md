@@ -25,6 +25,8 @@
   one it pauses, and a second P goes back to waiting.
 - A terminal that's smaller than 78 by 24 pauses a round that's under way, and only Q works until it's
   larger. Time that the program misses, as after Ctrl-Z, isn't made up.
+- While the terminal takes no output, as over a stalled connection, the round waits. It goes on by
+  itself afterward.
 - The rim stops the bird at the top and sides. The bottom is open.
 - A flap lifts the bird two cells. On foot, it hops up a step of one cell by itself.
 - A picture that lands on the bird pushes it to a clear neighboring cell: one that was already clear

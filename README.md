@@ -52,15 +52,16 @@ On the first card, press X four times, wait for the twigs to join, and press →
   doesn't start it, and only a move or the pause key sets a paused round going.
 - Each frame of play shortens the string by just what NOTES.md says, and a round that's over stays as
   it ended.
-- No frame is played in the menu, before the first move, during a pause, or in a terminal smaller than
-  78 by 24. Frames are only played on the beats of a timer that's set to a tenth of a second.
+- No frame is played in the menu, before the first move, during a pause, in a terminal smaller than
+  78 by 24, or while the terminal hasn't taken the last drawing. Frames are only played on the beats
+  of a timer that's set to a tenth of a second.
 
 ### Where the proofs stop
 - They take each picture as it's given, and end at the tile that's chosen for a cell.
 - "Clear" means clear in the new frame. So a bird with nowhere else to go can swap places with a thin
   bar that lands on it.
-- They don't say which key is a move or a pause, that the terminal's size is read rightly, or that the
-  timer keeps time.
+- They don't say which key is a move or a pause, that the terminal's size and its delays are read
+  rightly, or that the timer keeps time.
 - They're about calls that return. Indexes and arithmetic that the compiler can't prove safe are
   checked at run time. That nothing is drawn on a nest is checked as each card is laid out.
 
@@ -74,12 +75,14 @@ On the first card, press X four times, wait for the twigs to join, and press →
   typed in once as keys, and that the same route doesn't win without changing the spin.
 - Which keys start, pause, retry and leave a round, against a plain model that also has stalls and a
   terminal that shrinks.
+- That a terminal which freezes is still shown every frame, in turn. The game only learns of a freeze
+  once the buffers on the way to the terminal are full, so it plays on until then.
 - The other keys, the gauges, the menu and the stars.
 
 ## Where things are
 In src/, `card`, `eye`, `bird`, `round` and `app` have the rules, each building on the one before.
 `deck` has the cards, drawn as text for `sketch` to read. `view` has the keys, and `tiles`,
-`play_screen` and `menu_screen` do the drawing.
+`play_screen` and `menu_screen` do the drawing. `drawings` notices a frozen terminal.
 
 The tests share `samples`, which has small cards, `keyboard`, which plays by keys, and `onlooker`,
 which reads the card back from the screen.

@@ -25,7 +25,7 @@ pub fn at_card(index: Size) -> Player {
 
 pub fn Player.render(edit self) -> Frame {
   @session.render((edit provider) => with ui.View = edit provider {
-    view.show(edit @state, @columns, @rows)
+    view.show(edit @state, @columns, @rows, is_behind: false)
   })
 }
 

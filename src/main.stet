@@ -7,6 +7,7 @@ import screen_io { ScreenIo }
 import terminal
 import extra/term_ui as ui
 import ./app { App }
+import ./drawings { Backlog, Drawings, TrackedScreen }
 import ./view
 
 // Fly a bird on a spinning toy, where recent pictures linger as solid things.
@@ -18,15 +19,17 @@ const time_to_stop = 5s
 // Takes over the terminal, runs the view until it ends, and then puts the terminal back.
 fn run_on_screen() -> ui.Ending {
   var app = App.new()
-  (ending, received) = terminal.full_screen(time_to_stop, screen => with ScreenIo = screen.io() {
-    ui.run(
-      edit app,
-      ui.Options { uses_mouse: false },
-      (edit draft, edit provider) => with ui.View = edit provider {
-        (columns, rows) = ScreenIo.size()
-        view.show(edit draft, columns, rows)
-      },
-    )
+  (ending, received) = terminal.full_screen(time_to_stop, screen => {
+    with ScreenIo = screen.io(), Drawings = Backlog.new(), ScreenIo = TrackedScreen {} {
+      ui.run(
+        edit app,
+        ui.Options { uses_mouse: false },
+        (edit draft, edit provider) => with ui.View = edit provider {
+          (columns, rows) = ScreenIo.size()
+          view.show(edit draft, columns, rows, Drawings.is_waiting())
+        },
+      )
+    }
   })
 
   // If a signal stopped the program, it exits by that signal once main has returned.

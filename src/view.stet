@@ -9,17 +9,18 @@ import ./round { frame_time }
 // This runs again after every key or timer, so it only changes the state inside a handler.
 //
 // It's given the terminal's size because `ui.with_size` has the size from the last drawing, and
-// would let a frame be played after the terminal had shrunk.
-pub fn show(edit state: App, columns: Int, rows: Int) {
+// would let a frame be played after the terminal had shrunk. A terminal `is_behind` while it hasn't
+// taken the last drawing.
+pub fn show(edit state: App, columns: Int, rows: Int, is_behind: Bool) {
   // **A frame is only played on a beat of the timer, with room to see it,** and only one at a time.
   claim before App.advance(_) { last ui.every(_, period) returned true and period == 100ms }
   claim App.advance.calls.size <= 1
-  claim if columns < 78 or rows < 24 { App.advance never called }
+  claim if columns < 78 or rows < 24 or is_behind { App.advance never called }
 
   if is_letter_pressed('q') { ui.quit() }
 
   if columns >= width and rows >= height {
-    if state.mode is :choosing { menu(edit state) } else { play(edit state) }
+    if state.mode is :choosing { menu(edit state) } else { play(edit state, is_behind) }
   } else {
     // Part of the card would be out of sight, so the game waits.
     if ui.every("too small", frame_time) { state.pause() }
@@ -37,8 +38,8 @@ fn menu(edit state: App) {
   centered((edit screen) => menu_screen.draw(edit screen, state, frame))
 }
 
-fn play(edit state: App) {
-  if ui.every("frame", frame_time) { state.advance() }
+fn play(edit state: App, is_behind: Bool) {
+  if ui.every("frame", frame_time) and not is_behind { state.advance() }
   ui.intercept_keys(event => {
     :key(key, :plain) = event else return false
     move = move_for(key) else return false
