@@ -69,6 +69,23 @@ test "shrinking the terminal pauses the game" {
   expect shown.contains("at least 78 by 24") and shown.contains("Paused")
 }
 
+test "on a terminal with 16 colors, a warning isn't the color of a branch, and twigs stand out" {
+  run_as_written()
+  Env.vars["TERM"] = "xterm"
+  Stdin.after(1s, "{enter}xxx")
+  Stdin.after(3s, "q")
+  expect main() == 0
+
+  var pane = tui.Pane.new(80, 24, 0)
+  (drawn, _) = Stdout.out.utf8_lossy().cut_text("\x1b[?1049l")
+  _ = pane.push(drawn.bytes)
+  runs = pane.frame(0).runs().flat_map(row => row)
+  branch = runs.first_where(run => run.text.contains("█")) else panic("no branch")
+  warning = runs.first_where(run => run.text.contains("░")) else panic("no warning")
+  expect warning.style.background != branch.style.color
+  expect runs.all(run => not run.text.contains("▓") or run.style.color != run.style.background)
+}
+
 data Freeze { start: Duration, end: Duration }
 
 // A terminal that takes no output during its freezes, as over a bad connection.
