@@ -1,5 +1,8 @@
+import colors { ColorSupport }
+import extra/tui
 import ./bird { Command }
-import ./eye { Spin, warning_frames }
+import ./deck
+import ./eye { Spin, max_spin, min_spin, warning_frames }
 import ./round { Notch }
 import ./samples { layout_with }
 
@@ -79,3 +82,42 @@ test "the screen shows the union of the last pictures, and warns before any of i
 }
 
 fn is_inked(half: Char) -> Bool { half is '█' | '▓' | '║' | '░' }
+
+// The style that a terminal with these colors is really sent.
+fn as_sent(style: Style, palette: ColorSupport) -> Style {
+  var pane = tui.Pane.new(2, 1, 0)
+  _ = pane.push(tui.format_runs([Run { text: "x", style }], palette).bytes)
+  pane.frame(0).runs()[0][0].style
+}
+
+// Each way that a solid cell is drawn on some card, at some spin.
+fn solid_inks() -> List<Ink> {
+  var inks = List<Ink>()
+  for level in deck.levels {
+    for spin in min_spin..=max_spin {
+      scene = Eye.new(level.layout.card, spin)
+      for y in 0..rows {
+        for x in 0..columns {
+          if scene.is_solid(Cell { x, y }) { inks.push_unique(ink_at(scene, Cell { x, y })) }
+        }
+      }
+    }
+  }
+
+  inks
+}
+
+test "however many colors the terminal has, a solid tile shows, and only a warning is amber" {
+  palette = each(ColorSupport.ansi16, ColorSupport.ansi256, ColorSupport.true_color)
+  clear = as_sent(Style { background: paper }, palette).background
+  warning = as_sent(warning_style, palette)
+  inks = solid_inks()
+  expect Fill.all.all(fill => fill is :air or inks.any(ink => ink.fill == fill))
+  for ink in inks {
+    sent = as_sent(ink.style, palette)
+    expect sent.color != sent.background and sent.color != clear
+    for color in [sent.color, sent.background] {
+      expect (color == warning.color or color == warning.background) == (ink.fill is :warning)
+    }
+  }
+}
