@@ -57,7 +57,8 @@ On the first card, press X four times, wait for the twigs to join, and press →
   of a timer that's set to a tenth of a second.
 
 ### Where the proofs stop
-- They take each picture as it's given, and end at the tile that's chosen for a cell.
+- They take each picture as it's given, and end at the tile that's chosen for a cell, before its colors
+  are rounded to those that the terminal has.
 - "Clear" means clear in the new frame. So a bird with nowhere else to go can swap places with a thin
   bar that lands on it.
 - They don't say which key is a move or a pause, that the terminal's size and its delays are read
@@ -71,6 +72,7 @@ On the first card, press X four times, wait for the twigs to join, and press →
   back from the whole play screen, frame by frame, and check what's solid and what's warned of. They do
   so on all six cards: at every spin, along each walkthrough, and with generated keys and terminal
   sizes. Each notice is brought up on at least one card.
+- That with just 16 colors, solid tiles still show, and no other has the warning's colors.
 - That each card can be won with string to spare, by a walkthrough that's tried with 24 timings and
   typed in once as keys, and that the same route doesn't win without changing the spin.
 - Which keys start, pause, retry and leave a round, against a plain model that also has stalls and a

@@ -21,6 +21,8 @@ table Fill | glyph: Str {
   warning  | "░"
 }
 
+// A terminal with 16 colors rounds all of these shades. Browns and olives then become the warning's
+// yellow, so nothing else that's solid may use them.
 const warning_style = Style { color: :numbered(215), background: :numbered(130) }
 const seed_color: Color = :numbered(226)
 const bird_style = Style { color: :numbered(123), background: paper, bold: true }
@@ -52,7 +54,7 @@ fn ink_at(scene: Eye, cell: Cell) -> Ink {
 
 fn fixture_ink(side: Side) -> Ink {
   shade: u8 = match side {
-    :garden => 101
+    :garden => 65
     :cage => 244
   }
 
@@ -63,7 +65,7 @@ fn smear_ink(side: Side, turns: Size) -> Ink {
   match side {
     :garden => Ink {
       fill: :twig,
-      style: Style { color: :numbered(twig_shades[turns]), background: :numbered(22) },
+      style: Style { color: :numbered(twig_shades[turns]), background: paper },
     }
     :cage => Ink {
       fill: :bar,
