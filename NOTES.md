@@ -34,7 +34,7 @@
 - Falling off or being caged sends the bird back to its nest, where nothing is ever drawn, and costs
   400 twists of string.
 - Each frame uses 8 twists, and one more for each lingering picture. The gauge's time is how long the
-  string would last at the present spin.
+  string would last at the present spin, and it turns red at ten seconds.
 - A last seed that's reached on the last twist wins.
 - A win earns three stars with half of the string left, two with a quarter, and otherwise one.
 - Every card is open from the start. Nothing is saved, so stars last until the program ends.

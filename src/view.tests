@@ -24,6 +24,18 @@ test "the gauges show flaps, seeds and string" {
   expect player.press(right_arrow, 30).contains("Seeds ●○○○○○○○")
 }
 
+test "the string's gauge turns red for its last ten seconds" {
+  (frames_left, time, is_red) = each((101, "11s", false), (100, "10s", true), (1, " 1s", true))
+  var player = at_card(0)
+  _ = player.press(down_arrow)
+  while player.state.game.frames_left() > frames_left { player.state.advance() }
+  runs = player.render().runs().flat_map(row => row)
+  for part in ["§", time] {
+    run = runs.first_where(found => found.text.contains(part)) else panic("no {part}")
+    expect (run.style.color == :red) == is_red
+  }
+}
+
 test "a fall is explained for a little while" {
   var player = at_card(0)
   _ = player.press(right_arrow)
