@@ -7,6 +7,13 @@
   answers the spin keys only after the warning time, so a change is always known in advance.
 - **What does a collision do?** Solid things block the bird, carry its weight and push it aside.
   They only cost it something if it has nowhere to go.
+- **May the bird swap places with a thin bar?** It does when the bar pins it with no other way out, as
+  at the right end of The Updraft's tunnel at spin 2. It only enters a clear cell, but that could be
+  read as jumping through (rule 4). The alternative is to cage it, which costs 400 twists.
+- **Must every card need a change of spin?** The Pinwheel doesn't: with exact timing, it can be won in
+  about eight seconds at the spin that it starts with. Ruling that out would mean redrawing the card.
+- **Should a round come back paused after Ctrl-Z or a frozen terminal?** It goes straight on, even if
+  the bird is in the air. A terminal that was too small does leave it paused.
 
 ## Rules that must always hold
 1. What's solid is exactly what the most recent pictures show, and the spin says how many count.
