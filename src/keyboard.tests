@@ -10,6 +10,20 @@ pub const up_arrow = "\x1b[A"
 pub const left_arrow = "\x1b[D"
 pub const right_arrow = "\x1b[C"
 pub const down_arrow = "\x1b[B"
+pub const ctrl_z = "\x1a"
+
+// Keys that win the first card, each with the number of frames that go by after it.
+pub const first_card_win: List<(Text, Int)> = [
+  ("xxxxx", 14),
+  (right_arrow, 74),
+  (" ", 2),
+  (" {left_arrow}", 8),
+  (" ", 2),
+  (" ", 26),
+  ("{down_arrow} ", 2),
+  (" ", 12),
+  (left_arrow, 40),
+]
 
 pub data Player { state: App, session: ui.Session, columns: Int = 80, rows: Int = 24 }
 
@@ -32,6 +46,12 @@ pub fn Player.render(edit self) -> Frame {
 pub fn Player.resize(edit self, terminal: (Int, Int)) {
   (@columns, @rows) = terminal
   @session.resize(terminal)
+}
+
+// Presses Ctrl-Z and comes back. A Session can't be resumed, so a new one takes over.
+pub fn Player.suspend(edit self) {
+  _ = @press(ctrl_z)
+  @session = ui.Session.new((@columns, @rows))
 }
 
 pub fn Player.screen(edit self) -> Text { @render().text() }

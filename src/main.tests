@@ -4,7 +4,7 @@ import system { FakeEnv, FakeLog, FakeStdin, FakeStdout }
 import tasks
 import unix { FakeTerminal }
 import extra/tui
-import ./keyboard { down_arrow, enter }
+import ./keyboard { ctrl_z, down_arrow, enter, right_arrow }
 
 with Env = FakeEnv.new(),
   Log = FakeLog.new(),
@@ -145,4 +145,76 @@ test "however the terminal freezes, it's shown every frame in turn, and the game
   // Each freeze may also cost the beat that it ends in.
   time_in_sight = time + 500ms - freezes.sum(freeze => (freeze.end - freeze.start).ms()) * 1ms
   expect shown.size >= time_in_sight.ms() / 100 - freezes.size
+}
+
+const pause_notice = "Paused. Press P to go on."
+
+// Types each of these keys at its time, and quits at `end`. Returns the screens of the rounds, with
+// no repeats.
+fn play(keys: [(Duration, Text)], end: Duration, freezes: [Freeze] = []) -> List<Text> {
+  run_as_written()
+  for (time, typed) in keys { Stdin.after(time, typed) }
+  Stdin.after(end, "q")
+  expect run_with_freezes(freezes) == 0
+  var shown = screens_shown().filter(screen => screen.contains("Flaps"))
+  shown.dedup()
+  shown
+}
+
+// The screens of the first card, with no repeats, if each of these keys is typed and then that many
+// frames go by.
+fn screens_for(steps: [(Text, Int)]) -> List<Text> {
+  var player = keyboard.at_card(0)
+  var screens: List<Text> = [player.screen()]
+  for (keys, frames) in steps {
+    screens.push(player.press(keys))
+    for _ in 0..frames { screens.push(player.press("", 1)) }
+  }
+
+  screens.dedup()
+  screens
+}
+
+// The fake terminal's shell brings a suspended program back after a second.
+test "after Ctrl-Z the round is paused just as it was, and stays so" {
+  shown = play([(1s, enter), (1050ms, right_arrow), (1350ms, ctrl_z)], end: 5350ms)
+  expect shown == screens_for([(right_arrow, 3), ("p", 0)])
+  expect shown[shown.size - 1].contains(pause_notice)
+}
+
+test "after Ctrl-Z, P goes on with the next frame, and the bird is still walking" {
+  shown = play([(1s, enter), (1050ms, right_arrow), (1350ms, ctrl_z), (5350ms, "p")], end: 5750ms)
+  expect shown == screens_for([(right_arrow, 3), ("p", 0), ("p", 4)])
+}
+
+test "a move that arrives just behind Ctrl-Z doesn't end the pause" {
+  shown = play([(1s, enter), (1050ms, right_arrow), (1350ms, ctrl_z + right_arrow)], end: 5s)
+  expect shown == screens_for([(right_arrow, 3), ("p", 0)])
+}
+
+test "a paused round is still paused after Ctrl-Z, and one P sets it going" {
+  shown = play(
+    [(1s, enter), (1050ms, down_arrow), (1350ms, "p"), (2s, ctrl_z), (4050ms, "p")],
+    end: 4450ms,
+  )
+  expect shown == screens_for([(down_arrow, 3), ("p", 0), ("p", 4)])
+}
+
+test "a round that's waiting for its first move still waits after Ctrl-Z" {
+  [screen] = play([(1s, enter), (2s, ctrl_z)], end: 6s) else panic("the screen changed")
+  expect screen.contains("Spin faster with X") and screen.contains(" 120s")
+  expect not screen.contains("Paused")
+}
+
+test "a win is still shown after Ctrl-Z, and Enter opens the next card" {
+  var keys: List<(Duration, Text)> = [(1s, enter)], time = 1050ms
+  for (typed, frames) in keyboard.first_card_win {
+    keys.push((time, typed))
+    time += 100ms * frames
+  }
+
+  shown = play(keys + [(time, ctrl_z), (time + 3s, enter)], end: time + 4s)
+  expect shown[shown.size - 2].contains("★★★  Every seed is gathered.")
+  expect shown[shown.size - 1].contains("2. The Sliding Bars")
+  expect not shown.any(screen => screen.contains("Paused"))
 }

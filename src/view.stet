@@ -19,6 +19,12 @@ pub fn show(edit state: App, columns: Int, rows: Int, is_behind: Bool) {
 
   if is_letter_pressed('q') { ui.quit() }
 
+  // The key is passed on, so that term_ui still suspends the program.
+  ui.intercept_keys(event => {
+    if event is :key(:char('z'), :ctrl) { state.pause() }
+    false
+  })
+
   if columns >= width and rows >= height {
     if state.mode is :choosing { menu(edit state) } else { play(edit state, is_behind) }
   } else {

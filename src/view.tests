@@ -108,15 +108,8 @@ test "the toy on the menu shows the bird, then the cage, then both" {
 
 test "the first card can be won from the keyboard, which earns stars and leads to the second" {
   var player = at_card(0)
-  _ = player.press("xxxxx", 14)
-  _ = player.press(right_arrow, 74)
-  _ = player.press(" ", 2)
-  _ = player.press(" {left_arrow}", 8)
-  _ = player.press(" ", 2)
-  _ = player.press(" ", 26)
-  _ = player.press("{down_arrow} ", 2)
-  _ = player.press(" ", 12)
-  expect player.press(left_arrow, 40).contains("★★★  Every seed is gathered.")
+  for (keys, frames) in keyboard.first_card_win { _ = player.press(keys, frames) }
+  expect player.screen().contains("★★★  Every seed is gathered.")
   expect player.press(enter).contains("2. The Sliding Bars")
   expect player.press("m").contains("1. The Passing Twig      ★★★")
 }
@@ -167,8 +160,18 @@ test "no keys, even in a burst, keep the game from being drawn" (bursts: List<(u
   }
 }
 
-// What may happen to the game. A stall is a machine that's too busy, or Ctrl-Z, for a minute.
-type Event = move | pause_key | retry | menu_key | enter_key | beat | stall | shrink | grow
+// What may happen to the game. A stall is a machine that's too busy for a minute.
+type Event =
+  | move
+  | pause_key
+  | retry
+  | menu_key
+  | enter_key
+  | beat
+  | stall
+  | suspend
+  | shrink
+  | grow
 
 // When the toy turns, as NOTES.md has it.
 data Model {
@@ -186,6 +189,7 @@ fn Model.follow(edit self, event: Event) {
     :grow => @is_too_small = false
     :beat | :stall if is_running and @is_too_small => @is_paused = true
     :beat | :stall if is_running => @frames += 1
+    :suspend if is_running => @is_paused = true
     _ if @is_too_small => {}
     :enter_key if @is_in_menu => self = Model {}
     _ if @is_in_menu => {}
@@ -193,7 +197,7 @@ fn Model.follow(edit self, event: Event) {
     :pause_key => @is_paused = not @is_paused
     :retry => self = Model {}
     :menu_key => @is_in_menu = true
-    :enter_key | :beat | :stall => {}
+    :enter_key | :beat | :stall | :suspend => {}
   }
 }
 
@@ -206,6 +210,7 @@ fn undergo(edit player: keyboard.Player, event: Event) {
     :enter_key => player.session.send_keys(enter)
     :beat => player.session.advance(100ms)
     :stall => player.session.advance(1m)
+    :suspend => player.suspend()
     :shrink => player.resize((78, 23))
     :grow => player.resize((78, 24))
   }
