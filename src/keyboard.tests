@@ -2,6 +2,7 @@
 import extra/term_ui as ui
 import extra/tui { Frame }
 import ./app { App }
+import ./drawings { Lag }
 import ./round { frame_time }
 import ./view
 
@@ -25,7 +26,13 @@ pub const first_card_win: List<(Text, Int)> = [
   (left_arrow, 40),
 ]
 
-pub data Player { state: App, session: ui.Session, columns: Int = 80, rows: Int = 24 }
+pub data Player {
+  state: App,
+  session: ui.Session,
+  columns: Int = 80,
+  rows: Int = 24,
+  lag: Lag = Lag {},
+}
 
 pub fn at_menu() -> Player {
   Player { state: App.new(), session: ui.Session.new((80, 24)) }
@@ -39,7 +46,7 @@ pub fn at_card(index: Size) -> Player {
 
 pub fn Player.render(edit self) -> Frame {
   @session.render((edit provider) => with ui.View = edit provider {
-    view.show(edit @state, @columns, @rows, is_behind: false)
+    view.show(edit @state, @columns, @rows, @lag)
   })
 }
 

@@ -26,7 +26,7 @@ fn run_on_screen() -> ui.Ending {
         ui.Options { uses_mouse: false },
         (edit draft, edit provider) => with ui.View = edit provider {
           (columns, rows) = ScreenIo.size()
-          view.show(edit draft, columns, rows, Drawings.is_waiting())
+          view.show(edit draft, columns, rows, Drawings.lag())
         },
       )
     }

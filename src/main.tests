@@ -1,4 +1,5 @@
 // These tests run the real main on a fake terminal. Time is simulated, so waiting takes no time.
+import sim
 import sockets { FakeSignals }
 import system { FakeEnv, FakeLog, FakeStdin, FakeStdout }
 import tasks
@@ -109,7 +110,8 @@ fn run_with_freezes(freezes: [Freeze]) -> u8 {
 test "no string is lost while the terminal is frozen" {
   run_as_written()
   Stdin.after(1s, "{enter}{down_arrow}")
-  Stdin.after(33500ms, "q")
+  Stdin.after(40s, "p")
+  Stdin.after(41500ms, "q")
   expect run_with_freezes([Freeze { start: 2s, end: 32s }]) == 0
 
   // Of the 120 seconds of string, the player could only see two and a half go by.
@@ -124,27 +126,39 @@ test "however the terminal freezes, it's shown every frame in turn, and the game
   spells: List<Spell>,
 ) {
   run_as_written()
+
+  // Both sides of the third card move, so no frame looks like the one before.
+  Stdin.after(500ms, "{down_arrow}{down_arrow}{enter}{down_arrow}")
   var freezes = List<Freeze>(), time = 1s
   for spell in spells.first_items(4) {
     start = time + 10ms * Int(spell.working)
     time = start + 10ms * Int(spell.frozen)
     freezes.push(Freeze { start, end: time })
+    if time - start >= 1s {
+      Stdin.after(time + 200ms, down_arrow)
+      time += 250ms
+    }
   }
 
-  // Both sides of the third card move, so no frame looks like the one before.
-  Stdin.after(500ms, "{down_arrow}{down_arrow}{enter}{down_arrow}")
   Stdin.after(time + 1s, "q")
   expect run_with_freezes(freezes) == 0
   var shown = screens_shown().filter(screen => screen.contains("Flaps"))
+  shown.dedup()
+
+  // A freeze may have lasted for up to a frame before there's a drawing for it to hold up.
+  lengths = freezes.map(freeze => (freeze.end - freeze.start).ms())
+  pauses = shown.count(screen => screen.contains(pause_notice))
+  expect lengths.count(ms => ms >= 1100) <= pauses <= lengths.count(ms => ms >= 1000)
+  shown.retain(screen => not screen.contains(pause_notice))
   shown.dedup()
 
   var player = keyboard.at_card(2)
   expect shown[0] == player.press(down_arrow)
   for screen in shown[1..] { expect screen == player.press("", 1) }
 
-  // Each freeze may also cost the beat that it ends in.
-  time_in_sight = time + 500ms - freezes.sum(freeze => (freeze.end - freeze.start).ms()) * 1ms
-  expect shown.size >= time_in_sight.ms() / 100 - freezes.size
+  // Each freeze may also cost the beat that it ends in, and each pause lasts for two.
+  time_in_sight = time + 500ms - lengths.sum() * 1ms
+  expect shown.size >= time_in_sight.ms() / 100 - freezes.size - 2 * pauses
 }
 
 const pause_notice = "Paused. Press P to go on."
@@ -217,4 +231,47 @@ test "a win is still shown after Ctrl-Z, and Enter opens the next card" {
   expect shown[shown.size - 2].contains("★★★  Every seed is gathered.")
   expect shown[shown.size - 1].contains("2. The Sliding Bars")
   expect not shown.any(screen => screen.contains("Paused"))
+}
+
+// The round's second frame is the first to need a drawing, and it falls due at 1.2 seconds.
+test "a round is paused once a drawing has waited a second, and P goes on with the next frame" {
+  sim.set_max_delay(0ms)  // Otherwise each fake takes 2 ms, which blurs the full second.
+  (waited, is_long) = each((999ms, false), (1s, true), (1010ms, true), (5s, true))
+  thaw = 1200ms + waited
+  shown = play(
+    [(1s, enter), (1050ms, down_arrow), (thaw + 3050ms, "p")],
+    end: thaw + 3450ms,
+    freezes: [Freeze { start: 1150ms, end: thaw }],
+  )
+  expect shown
+    == if is_long {
+      screens_for([(down_arrow, 2), ("p", 0), ("p", 4)])
+    } else {
+      screens_for([(down_arrow, 33), ("p", 0)])
+    }
+}
+
+test "short freezes don't add up" {
+  freezes = List.filled_by(5, i => Freeze { start: 2s + 1500ms * i, end: 2500ms + 1500ms * i })
+  shown = play([(1s, enter), (1050ms, down_arrow)], end: 9550ms, freezes: freezes)
+
+  // Of these 85 beats, the freezes took at most 25.
+  expect shown.size >= screens_for([(down_arrow, 60)]).size
+  expect screens_for([(down_arrow, 85)]).first_items(shown.size) == shown
+}
+
+test "a round that's waiting for its first move still waits after a long freeze" {
+  // If the freeze begins before the card is opened, it holds up the card's drawing.
+  freeze = each(Freeze { start: 950ms, end: 5950ms }, Freeze { start: 2s, end: 7s })
+  [screen] = play([(1s, enter)], end: 10s, freezes: [freeze]) else panic("the screen changed")
+  expect screen.contains("Spin faster with X") and screen.contains(" 120s")
+  expect not screen.contains("Paused")
+}
+
+test "Q during a long freeze quits, once the terminal can be put back" {
+  run_as_written()
+  Stdin.after(1s, "{enter}{down_arrow}")
+  Stdin.after(4500ms, "q")
+  expect run_with_freezes([Freeze { start: 2s, end: 7s }]) == 0
+  expect Terminal.mode is :normal and Stdout.out.contains("\x1b[?1049l")
 }

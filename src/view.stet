@@ -2,6 +2,7 @@
 import extra/term_ui as ui
 import extra/tui { Frame, Key }
 import ./app { App, Move }
+import ./drawings { Lag }
 import ./menu_screen
 import ./play_screen { height, width }
 import ./round { frame_time }
@@ -9,15 +10,17 @@ import ./round { frame_time }
 // This runs again after every key or timer, so it only changes the state inside a handler.
 //
 // It's given the terminal's size because `ui.with_size` has the size from the last drawing, and
-// would let a frame be played after the terminal had shrunk. A terminal `is_behind` while it hasn't
-// taken the last drawing.
-pub fn show(edit state: App, columns: Int, rows: Int, is_behind: Bool) {
+// would let a frame be played after the terminal had shrunk.
+pub fn show(edit state: App, columns: Int, rows: Int, lag: Lag) {
   // **A frame is only played on a beat of the timer, with room to see it,** and only one at a time.
   claim before App.advance(_) { last ui.every(_, period) returned true and period == 100ms }
   claim App.advance.calls.size <= 1
-  claim if columns < 78 or rows < 24 or is_behind { App.advance never called }
+  claim if columns < 78 or rows < 24 or lag.is_behind { App.advance never called }
 
   if is_letter_pressed('q') { ui.quit() }
+
+  // This comes before the beat and the moves, so that none gets in between a freeze and its pause.
+  if ui.has_changed("long freezes", "{lag.long_freezes}") { state.pause() }
 
   // The key is passed on, so that term_ui still suspends the program.
   ui.intercept_keys(event => {
@@ -26,7 +29,7 @@ pub fn show(edit state: App, columns: Int, rows: Int, is_behind: Bool) {
   })
 
   if columns >= width and rows >= height {
-    if state.mode is :choosing { menu(edit state) } else { play(edit state, is_behind) }
+    if state.mode is :choosing { menu(edit state) } else { play(edit state, lag.is_behind) }
   } else {
     // Part of the card would be out of sight, so the game waits.
     if ui.every("too small", frame_time) { state.pause() }

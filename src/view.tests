@@ -170,6 +170,7 @@ type Event =
   | beat
   | stall
   | suspend
+  | long_freeze
   | shrink
   | grow
 
@@ -189,7 +190,7 @@ fn Model.follow(edit self, event: Event) {
     :grow => @is_too_small = false
     :beat | :stall if is_running and @is_too_small => @is_paused = true
     :beat | :stall if is_running => @frames += 1
-    :suspend if is_running => @is_paused = true
+    :suspend | :long_freeze if is_running => @is_paused = true
     _ if @is_too_small => {}
     :enter_key if @is_in_menu => self = Model {}
     _ if @is_in_menu => {}
@@ -197,7 +198,7 @@ fn Model.follow(edit self, event: Event) {
     :pause_key => @is_paused = not @is_paused
     :retry => self = Model {}
     :menu_key => @is_in_menu = true
-    :enter_key | :beat | :stall | :suspend => {}
+    :enter_key | :beat | :stall | :suspend | :long_freeze => {}
   }
 }
 
@@ -211,6 +212,7 @@ fn undergo(edit player: keyboard.Player, event: Event) {
     :beat => player.session.advance(100ms)
     :stall => player.session.advance(1m)
     :suspend => player.suspend()
+    :long_freeze => player.lag.long_freezes += 1
     :shrink => player.resize((78, 23))
     :grow => player.resize((78, 24))
   }
@@ -237,6 +239,7 @@ test "the string only unwinds after a move, unpaused and in sight" (events: List
 }
 
 test "the model agrees on any three events, before or after the first move" {
+  set_time_limit(120s)
   first = each(Event.move, Event.beat)
   for second in Event.all {
     for third in Event.all {
