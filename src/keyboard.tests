@@ -11,7 +11,23 @@ pub const up_arrow = "\x1b[A"
 pub const left_arrow = "\x1b[D"
 pub const right_arrow = "\x1b[C"
 pub const down_arrow = "\x1b[B"
+pub const escape = "\x1b"
 pub const ctrl_z = "\x1a"
+
+pub const every_key: List<Text> = [
+  enter,
+  up_arrow,
+  down_arrow,
+  left_arrow,
+  right_arrow,
+  " ",
+  "z",
+  "x",
+  "p",
+  "r",
+  "m",
+  escape,
+]
 
 // Keys that win the first card, each with the number of frames that go by after it.
 pub const first_card_win: List<(Text, Int)> = [

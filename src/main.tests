@@ -5,7 +5,7 @@ import system { FakeEnv, FakeLog, FakeStdin, FakeStdout }
 import tasks
 import unix { FakeTerminal }
 import extra/tui
-import ./keyboard { ctrl_z, down_arrow, enter, right_arrow }
+import ./keyboard { ctrl_z, down_arrow, enter, escape, every_key, right_arrow }
 
 with Env = FakeEnv.new(),
   Log = FakeLog.new(),
@@ -262,16 +262,74 @@ test "short freezes don't add up" {
 
 test "a round that's waiting for its first move still waits after a long freeze" {
   // If the freeze begins before the card is opened, it holds up the card's drawing.
-  freeze = each(Freeze { start: 950ms, end: 5950ms }, Freeze { start: 2s, end: 7s })
-  [screen] = play([(1s, enter)], end: 10s, freezes: [freeze]) else panic("the screen changed")
+  freeze = each(Freeze { start: 1020ms, end: 6020ms }, Freeze { start: 2s, end: 7s })
+  [screen] = play([(1050ms, enter)], end: 10s, freezes: [freeze]) else panic("the screen changed")
   expect screen.contains("Spin faster with X") and screen.contains(" 120s")
   expect not screen.contains("Paused")
 }
 
-test "Q during a long freeze quits, once the terminal can be put back" {
+test "Q or Ctrl-C during a long freeze quits, once the terminal can be put back" {
+  (key, status) = each(("q", 0), ("Q", 0), ("\x03", 130))
   run_as_written()
   Stdin.after(1s, "{enter}{down_arrow}")
-  Stdin.after(4500ms, "q")
-  expect run_with_freezes([Freeze { start: 2s, end: 7s }]) == 0
+  Stdin.after(4s, each("", "x", escape))
+  Stdin.after(4500ms, key)
+  expect run_with_freezes([Freeze { start: 2s, end: 7s }]) == status
   expect Terminal.mode is :normal and Stdout.out.contains("\x1b[?1049l")
+}
+
+// This holds up the drawing of the second frame of a round that begins as in `first_keys`.
+const five_second_freeze = Freeze { start: 1150ms, end: 6150ms }
+const first_keys: List<(Duration, Text)> = [(1s, enter), (1050ms, down_arrow)]
+
+test "keys from a long freeze are dropped, and then one X ends the pause" {
+  keys = first_keys + [(3300ms, "x"), (3400ms, "x"), (3500ms, "x"), (3600ms, "r"), (7050ms, "x")]
+  shown = play(keys, end: 8050ms, freezes: [five_second_freeze])
+  expect shown == screens_for([(down_arrow, 2), ("p", 0), ("x", 10)])
+  paused = shown.first_where(screen => screen.contains(pause_notice)) else panic("no pause")
+  expect paused.contains("Spin ▮▮·············· 2 ")
+  expect shown[shown.size - 1].contains("Spin ▮▮▮▮············ 4 ")
+}
+
+// A key, and how far into the freeze it's typed, in steps of 19 ms.
+data Tap { key: u8, time: u8 }
+
+test "no drumming on a frozen screen changes the round or ends the pause" (taps: List<Tap>) {
+  drumming = taps
+    .sorted_by(tap => tap.time)
+    .map(tap => (1300ms + 19ms * Int(tap.time), copy every_key[tap.key % every_key.size]))
+  keys = first_keys + drumming + [(8050ms, "p")]
+  expect play(keys, end: 8450ms, freezes: [five_second_freeze])
+    == screens_for([(down_arrow, 2), ("p", 0), ("p", 4)])
+}
+
+test "a key is dropped just before a long freeze ends, and works just after" {
+  keys = first_keys + [(6149ms, copy every_key[each(0..every_key.size)]), (6170ms, "x")]
+  expect play(keys, end: 6550ms, freezes: [five_second_freeze])
+    == screens_for([(down_arrow, 2), ("p", 0), ("x", 4)])
+}
+
+test "more stale keys than one read takes are all dropped, even through a second freeze" {
+  keys = first_keys + [(3s, "x{right_arrow}r".repeat(1000)), (7s, "x")]
+  freezes = [five_second_freeze, Freeze { start: 6155ms, end: 8s }]
+  expect play(keys, end: 9s, freezes: freezes) == screens_for([(down_arrow, 2), ("p", 0)])
+}
+
+test "a key from a short freeze still counts" {
+  freeze = Freeze { start: 1150ms, end: 2150ms }
+  expect play(first_keys + [(1500ms, "x")], end: 2550ms, freezes: [freeze])
+    == screens_for([(down_arrow, 2), ("x", 4)])
+}
+
+test "the menu comes back from a long freeze as it was" {
+  keys: List<(Duration, Text)> = [(4s, down_arrow + enter), (7s, enter)]
+  expect play(keys, end: 8s, freezes: [five_second_freeze]) == screens_for([])
+}
+
+test "Ctrl-Z during a long freeze still suspends the program, which comes back paused" {
+  shown = play(first_keys + [(3s, "x{ctrl_z}x")], end: 9s, freezes: [five_second_freeze])
+  expect shown == screens_for([(down_arrow, 2), ("p", 0)])
+
+  // It left the full screen for the shell, and again at the end.
+  expect Stdout.out.utf8_lossy().count("\x1b[?1049l") == 2
 }

@@ -22,10 +22,11 @@ pub fn show(edit state: App, columns: Int, rows: Int, lag: Lag) {
   // This comes before the beat and the moves, so that none gets in between a freeze and its pause.
   if ui.has_changed("long freezes", "{lag.long_freezes}") { state.pause() }
 
-  // The key is passed on, so that term_ui still suspends the program.
+  // Keys from a long freeze are dropped here, except for those that leave the program. Ctrl-Z is
+  // passed on too, so that term_ui still suspends it.
   ui.intercept_keys(event => {
     if event is :key(:char('z'), :ctrl) { state.pause() }
-    false
+    lag.has_stale_keys and not is_way_out(event)
   })
 
   if columns >= width and rows >= height {
@@ -35,6 +36,10 @@ pub fn show(edit state: App, columns: Int, rows: Int, lag: Lag) {
     if ui.every("too small", frame_time) { state.pause() }
     ui.text("Make the terminal at least {width} by {height}, or press Q to quit.")
   }
+}
+
+fn is_way_out(event: tui.Event) -> Bool {
+  event is :key(:char('q' | 'Q'), :plain) | :key(:char('c' | 'z'), :ctrl)
 }
 
 fn menu(edit state: App) {

@@ -1,4 +1,4 @@
-import ./keyboard { at_card, at_menu, down_arrow, enter, left_arrow, right_arrow, up_arrow }
+import ./keyboard { at_card, at_menu, down_arrow, enter, every_key, right_arrow, up_arrow }
 
 test "the toy waits for the first move" {
   var player = at_card(0)
@@ -136,21 +136,6 @@ test "Enter does nothing in the middle of a round" {
   var player = at_card(0)
   expect player.press("x", 5) == player.press(enter)
 }
-
-const every_key: List<Text> = [
-  enter,
-  up_arrow,
-  down_arrow,
-  left_arrow,
-  right_arrow,
-  " ",
-  "z",
-  "x",
-  "p",
-  "r",
-  "m",
-  "\x1b",
-]
 
 test "no keys, even in a burst, keep the game from being drawn" (bursts: List<(u8, u8)>) {
   var player = at_menu()
