@@ -28,6 +28,12 @@ It needs a UTF-8 terminal of at least 78 by 24, and can be played without colors
 
 On the first card, press X four times, wait for the twigs to join, and press → to walk across.
 
+A round that's under way comes back paused after Ctrl-Z, or after the terminal has been frozen for a
+second, and P or any move goes on with it. What you type during such a freeze is dropped, except for
+Q, Ctrl-C and Ctrl-Z. The game only learns of a freeze once it has something to draw and the buffers on
+the way to the terminal are full, so it plays on and takes keys until then. Keys that a stalled
+connection delivers after its output has resumed count as new ones.
+
 ## What's proved
 **The scene**
 - A cell is solid exactly when one of the most recent pictures has ink there, counting as many as the
@@ -50,6 +56,8 @@ On the first card, press X four times, wait for the twigs to join, and press →
 **The string**
 - A round waits as its card lays it out, with all its seeds and string, until the first move. Pausing
   doesn't start it, and only a move or the pause key sets a paused round going.
+- Pausing, and going on with the pause key, leave the whole round as it was, with the bird's heading
+  and flaps.
 - Each frame of play shortens the string by just what NOTES.md says, and a round that's over stays as
   it ended.
 - No frame is played in the menu, before the first move, during a pause, in a terminal smaller than
@@ -75,16 +83,18 @@ On the first card, press X four times, wait for the twigs to join, and press →
 - That with just 16 colors, solid tiles still show, and no other has the warning's colors.
 - That each card can be won with string to spare, by a walkthrough that's tried with 24 timings and
   typed in once as keys, and that the same route doesn't win without changing the spin.
-- Which keys start, pause, retry and leave a round, against a plain model that also has stalls and a
-  terminal that shrinks.
-- That a terminal which freezes is still shown every frame, in turn. The game only learns of a freeze
-  once the buffers on the way to the terminal are full, so it plays on until then.
+- Which keys start, pause, retry and leave a round, against a plain model that also has stalls, Ctrl-Z,
+  long freezes and a terminal that shrinks.
+- That a terminal which freezes is still shown every frame, in turn.
+- That Ctrl-Z and a long freeze are noticed and pause the round, that a shorter freeze doesn't, and that
+  the keys from a long one are dropped.
 - The other keys, the gauges, the menu and the stars.
 
 ## Where things are
 In src/, `card`, `eye`, `bird`, `round` and `app` have the rules, each building on the one before.
 `deck` has the cards, drawn as text for `sketch` to read. `view` has the keys, and `tiles`,
-`play_screen` and `menu_screen` do the drawing. `drawings` notices a frozen terminal.
+`play_screen` and `menu_screen` do the drawing. `drawings` notices a frozen terminal, and the keys that
+were typed at it.
 
 The tests share `samples`, which has small cards, `keyboard`, which plays by keys, and `onlooker`,
 which reads the card back from the screen.

@@ -109,6 +109,8 @@ pub fn App.make_move(edit self, move: Move) {
 }
 
 pub fn App.pause(edit self) {
+  // **A pause leaves the whole round as it was,** down to the bird's heading and flaps.
+  claim identical(@game, old @game)
   claim if old @mode is :playing { @mode is :paused(true) } else { @mode == old @mode }
 
   if @mode is :playing { @mode = :paused(true) }
@@ -119,6 +121,7 @@ pub fn App.toggle_pause(edit self) {
   claim (@mode is :paused(_)) == (old @mode is :ready | :playing)
   claim is_under_way(@mode) == is_under_way(old @mode)
   claim (@mode is :choosing) == (old @mode is :choosing)
+  claim identical(@game, old @game)
 
   @mode = match @mode {
     :choosing => :choosing

@@ -17,6 +17,9 @@ pub fn show(edit state: App, columns: Int, rows: Int, lag: Lag) {
   claim App.advance.calls.size <= 1
   claim if columns < 78 or rows < 24 or lag.is_behind { App.advance never called }
 
+  // **After a long freeze, the round is stopped before the next beat can move it.**
+  claim before App.advance(game) { ui.has_changed returned false or game.mode is not :playing }
+
   if is_letter_pressed('q') { ui.quit() }
 
   // This comes before the beat and the moves, so that none gets in between a freeze and its pause.
