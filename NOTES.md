@@ -1,10 +1,10 @@
 # Notes
 
 ## Open questions about the spec
-- **Should a key from the first second of a long freeze count?** Here it's dropped with the later
-  ones, so that no drumming can change the spin or use a flap. It could be played before the pause.
-- **Should the menu take keys during a long freeze?** Here "the menu is unchanged" means that it comes
-  back as it was, so its keys are dropped too, as in a terminal that's too small.
+- **Should one of the six say `draft` until it's won?** Here it shows ☆☆☆ as before, since each is
+  known to be winnable. Only a card from a file can be a draft.
+- **May a card's rows have blank lines among them?** Here that's a mistake, since it would hide a row
+  that was left empty. Blank lines may come before the line `card`, and after the last row.
 
 ## Rules that must always hold
 1. What's solid is exactly what the most recent pictures show, and the spin says how many count.
@@ -14,10 +14,15 @@
    in the frame being played, unless a mishap sends it to the nest.
 5. I get a seed by reaching it and never lose it, and I win when I have them all.
 6. The string only unwinds, and not while I can't play.
-7. Every card can be won before its string runs out.
+7. Every card that isn't a draft can be won before its string runs out.
 8. After Ctrl-Z, or a freeze that has held up a drawing for a second, nothing moves and I lose no
    string until I choose to go on.
 9. When I go on, the round picks up exactly where it stopped, with no frame skipped or played twice.
+10. A card has stars, and one of mine isn't a draft, only if its flight really wins that very card with
+    those stars.
+11. A flight replays exactly as I flew it, frame for frame, whatever pauses and breaks I took.
+12. Playing or watching never costs me a winning flight, except for one that leaves more string.
+13. A card file is never written to, and an interrupted save leaves the old flight whole.
 
 ## Other rules
 - There are ten frames a second, from each side of the card in turn. The scenes keep that pace at
@@ -34,7 +39,8 @@
 - After Ctrl-Z or such a long freeze, a round that was under way is in the ordinary pause, and the bird
   keeps its heading and its flaps. Any other screen comes back as it was.
 - The keys that are typed while a drawing waits out a long freeze are dropped, except for Q, Ctrl-C and
-  Ctrl-Z, which act once the terminal takes output again.
+  Ctrl-Z, which act once the terminal takes output again. That includes the keys from its first
+  second, and those that are typed at the menu.
 - The rim stops the bird at the top and sides. The bottom is open.
 - A flap lifts the bird two cells. On foot, it hops up a step of one cell by itself.
 - Solid things block the bird, carry its weight and push it, which costs nothing.
@@ -47,5 +53,19 @@
   string would last at the present spin, and it turns red at ten seconds.
 - A last seed that's reached on the last twist wins.
 - A win earns three stars with half of the string left, two with a quarter, and otherwise one.
-- Every card is open from the start. Nothing is saved, so stars last until the program ends.
+- Every card is open from the start. The six keep their best flights, and so their stars, until the
+  program ends.
 - Escape also opens the menu, which abandons the round.
+- Enter after a win opens the next card, but after the sixth or the last of mine, it opens the menu.
+- A card file gives each of `name`, `hint`, `spin` and `string` once at most. Its numbers are plain
+  digits, and may have extra spaces around them. A `*` on the card needs a stream with that mark.
+- More than 50 card files, a `--print` that isn't from 1 to 6, and `--print` with card files are all
+  refused with status 1.
+- A flight is a round's moves, frame by frame. A replay makes them, and then plays on without keys
+  until the round ends.
+- Each win on a card of mine saves its best flight, so it also makes up for a save that failed. The
+  flight that's on disk at that moment stays if it wins with at least as much string left, even if
+  another copy of the game put it there, or it's for a later drawing of the card.
+- A flight that can't be read counts as none, and isn't replaced. Nor is a link or a card that has
+  the flight's name. The screen then says that the flight couldn't be saved.
+- Watching starts at once, and so does starting it over.
