@@ -1,8 +1,8 @@
 // The game as a whole: which card is in the toy, whether it's being played, and the best results.
 import ./bird { Command }
-import ./deck { Level }
+import ./deck
 import ./eye { is_next_frame }
-import ./round { Notch, Round, is_same_moment }
+import ./round { Level, Notch, Round, is_same_moment }
 
 // A round is `ready` until the player's first move, and a pause before that move leads back there.
 pub type Mode = choosing | ready | playing | paused(has_begun: Bool)

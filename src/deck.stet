@@ -2,19 +2,9 @@
 //
 // A bridge's twigs flow against the way that it's first crossed, or the bird could walk along on
 // one twig, and never touch the spin.
-import ./eye { Spin }
-import ./round { Layout, Round }
+import ./round { Level }
 import ./sketch { Stream }
 import ./grid { Cell }
-
-// `spin` and `twists` are what a round begins with.
-pub data Level { name: Text, hint: Text, spin: Spin, twists: Size, layout: Layout }
-
-pub fn Level.start(self) -> Round { Round.new(@layout, @spin, @twists) }
-
-pub spec fn Level.is_at_start(self, game: Round) -> Bool {
-  round.is_start_of(game, @layout, @spin, @twists)
-}
 
 pub const levels: List<Level> = [
   passing_twig,

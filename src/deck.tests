@@ -1,8 +1,10 @@
 // A walkthrough for each card, to show that it can be won without exact timing.
 import ./app { Move }
 import ./bird { Command }
+import ./eye { Spin }
 import ./keyboard { down_arrow, left_arrow, right_arrow }
 import ./onlooker { watch_card }
+import ./round { Round }
 
 // `go` heads for a cell, and flaps whenever the bird is below it.
 type Step = spin(Spin) | go(Int, Int)

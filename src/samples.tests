@@ -29,6 +29,42 @@ pub fn card_with(corner: [Str]) -> Card {
   layout_with(lines).card
 }
 
+// A bird that walks right at once wins this card in frame 34.
+pub const gap_card = """
+  name The Gap
+  hint Walk right.
+  spin 10
+  string 1300
+  stream < garden left 2 6
+  card
+  ......................................
+  ......................................
+  ......................................
+  ......................................
+  ......................................
+  ......................................
+  ......................................
+  ......................................
+  ......................................
+  ......................................
+  ......................................
+  ......................................
+  ..@.................o.................
+  ======<<<<<<<<<<======================
+  ......................................
+  ......................................
+  ......................................
+  ......................................
+
+  """
+
+// The same file, with other text in place of one line. Lines count from 1.
+pub fn gap_card_with(line_number: Int, text: Str) -> Text {
+  var lines = gap_card.lines().map(line => "{line}\n")
+  lines[line_number - 1] = "{text}\n"
+  lines.join("")
+}
+
 // Draws the start of a row, with an x for each cell that passes the test.
 pub fn row_text(y: Int, width: Int, is_marked: fn(Cell) -> Bool) -> Text {
   var text = ""

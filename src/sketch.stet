@@ -10,7 +10,7 @@ import ./grid { Cell, columns, rows }
 import ./round { Layout }
 
 // A wheel turns clockwise `around` its hub, in this many steps. Its period has to divide them.
-const steps_per_revolution = 48
+pub const steps_per_revolution = 48
 
 pub type Flow = left | right | up | down | around(Cell)
 
@@ -19,7 +19,7 @@ pub type Flow = left | right | up | down | around(Cell)
 pub data Stream { marks: Text, side: Side, flow: Flow, length: u8, period: u8 }
   where 0 < length < period
 
-// The drawings are part of the program, so a mistake in one panics while it's being built.
+// A mistake in the drawing panics, so card_file.stet looks for those first.
 pub fn to_layout(drawing: Str, streams: [Stream]) -> Layout {
   lines = drawing.lines()
   if lines.size != rows or lines.any(line => line.size != columns) {
