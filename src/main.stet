@@ -7,11 +7,16 @@ import screen_io { ScreenIo }
 import terminal
 import extra/term_ui as ui
 import ./app { App }
+import ./deck
 import ./drawings { Backlog, Drawings, TrackedScreen }
 import ./view
 
 // Fly a bird on a spinning toy, where recent pictures linger as solid things.
-data Options is cli.Cli {}
+data Options {
+  print: Text?,  // print card N of the six as a card file, to start from
+}
+
+Options is cli.Cli { print as "--print N" }
 
 // How long the program has to finish after a signal such as SIGTERM.
 const time_to_stop = 5s
@@ -37,8 +42,18 @@ fn run_on_screen() -> ui.Ending {
   ending
 }
 
+fn print_card(number: Str) -> u8 {
+  if number.parse_digits(10) is some(n) and deck.files.get(n - 1) is some(file) {
+    Console.print(file)
+    return 0
+  }
+
+  io.report(1, "afterimage: --print takes a number from 1 to {deck.files.size}")
+}
+
 fn main() -> u8 {
-  _ = cli.read<Options>("afterimage") catch e { return cli.report(e) }
+  options = cli.read<Options>("afterimage") catch e { return cli.report(e) }
+  if options.print is some(number) { return print_card(number) }
   ending = run_on_screen() catch e {
     return io.report(1, "afterimage: can't use the terminal: {e}")
   }
