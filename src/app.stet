@@ -1,6 +1,7 @@
 // The game as a whole: which card is in the toy, whether it's being played, and the best results.
 import ./bird { Command }
 import ./deck
+import ./entries { Entry, Stars, stars_for_win }
 import ./eye { is_next_frame }
 import ./round { Level, Notch, Round, is_same_moment }
 
@@ -11,22 +12,19 @@ pub spec fn is_under_way(mode: Mode) -> Bool { mode is :playing | :paused(true) 
 
 pub type Move = steer(Command) | spin(Notch)
 
-pub const max_stars = 3
-pub type Stars = Int where 0 <= it <= max_stars
-
 pub type App {
+  // The six, and then the player's own.
+  pub readonly cards: List<Entry>,
   pub readonly level_index: Size,
   pub readonly game: Round,
   pub readonly mode: Mode,
-  // For each card, since the program started.
-  pub readonly best_stars: List<Stars>,
 }
   // The round in sight is on the card that's named above it, and that gets its stars.
-  claim @level_index < deck.levels.size
+  claim @level_index < @cards.size
   claim @mode is :choosing
-    or identical(@game.scene.card.value, deck.levels[@level_index].layout.card)
+    or identical(@game.scene.card.value, @cards[@level_index].level.layout.card)
   // **A round waits for the first move,** just as its card lays it out.
-  claim if @mode is :ready | :paused(false) { deck.levels[@level_index].is_at_start(@game) }
+  claim if @mode is :ready | :paused(false) { @cards[@level_index].level.value.is_at_start(@game) }
   claim every method except [make_move] {
     if is_under_way(@mode) { is_under_way(old @mode) }
   }
@@ -37,16 +35,21 @@ pub type App {
   // **Only a frame moves a round on.** The other two exceptions begin a new one.
   claim every method except [advance, start_round, go_on] { is_same_moment(old @game, @game) }
 
-pub fn App.new() -> App {
+pub fn App.new(own_cards: [Entry] = []) -> App {
   App {
-    level_index: 0,
+    cards: deck.levels.map(level => Entry.new(level)) + own_cards,
+    level_index: if own_cards.is_empty() { 0 } else { deck.levels.size },
     game: deck.levels[0].start(),
     mode: :choosing,
-    best_stars: deck.levels.map(_ => Stars(0)),
   }
 }
 
-pub fn App.level(self) -> read Level { deck.levels[@level_index] }
+pub fn App.level(self) -> read Level { @cards[@level_index].level.value }
+
+// The six are known to be winnable, but a card of the player's own has to be won first.
+pub fn App.is_draft(self, index: Size) -> Bool {
+  index >= deck.levels.size and @cards[index].stars == 0
+}
 
 pub fn App.open_menu(edit self) {
   claim @mode is :choosing
@@ -57,18 +60,21 @@ pub fn App.open_menu(edit self) {
 // Moves through the menu, and goes round at its ends.
 pub fn App.choose(edit self, offset: Int) {
   if @mode is :choosing {
-    @level_index = (@level_index + offset).floor_mod(deck.levels.size)
+    @level_index = (@level_index + offset).floor_mod(@cards.size)
   }
 }
 
 pub fn App.start_round(edit self) {
   claim @mode is :ready and @level_index == old @level_index
 
-  @game = deck.levels[@level_index].start()
+  @game = @level().start()
   @mode = :ready
 }
 
-pub fn App.is_last_card(self) -> Bool { @level_index == deck.levels.size - 1 }
+// Whether it's the last of the six, or the last of the player's own.
+pub fn App.is_last_card(self) -> Bool {
+  @level_index == deck.levels.size - 1 or @level_index == @cards.size - 1
+}
 
 // Once a round is over, goes on to the next card, or to another try at this one.
 pub fn App.go_on(edit self) {
@@ -146,7 +152,7 @@ pub fn App.advance(edit self) {
   if @mode is not :playing { return }
   @game.advance()
   stars = @stars()
-  @best_stars[@level_index] = max(@best_stars[@level_index], stars)
+  @cards[@level_index].award(stars)
 }
 
 // The stars that this round has earned.
@@ -154,15 +160,3 @@ pub fn App.stars(self) -> Stars {
   if @game.outcome() != :won { return 0 }
   stars_for_win(@game.twists, @level().twists)
 }
-
-pub fn stars_for_win(twists_left: Size, twists_at_start: Size) -> Stars {
-  if twists_left * 2 >= twists_at_start {
-    3
-  } else if twists_left * 4 >= twists_at_start {
-    2
-  } else {
-    1
-  }
-}
-
-expect [0, 24, 25, 49, 50].map(left => stars_for_win(left, 100)) == [1, 1, 2, 2, 3]

@@ -11,9 +11,9 @@ fn win_with(edit state: App, twists: Size) {
 test "a worse win doesn't replace a better one" {
   var state = App.new()
   win_with(edit state, 4000)
-  expect state.best_stars == [2, 0, 0, 0, 0, 0]
+  expect state.cards.map(entry => entry.stars) == [2, 0, 0, 0, 0, 0]
   win_with(edit state, 100)
-  expect state.stars() == 1 and state.best_stars == [2, 0, 0, 0, 0, 0]
+  expect state.stars() == 1 and state.cards.map(entry => entry.stars) == [2, 0, 0, 0, 0, 0]
 }
 
 test "winning the last card leads back to the menu" {
@@ -21,7 +21,15 @@ test "winning the last card leads back to the menu" {
   state.choose(-1)
   win_with(edit state, 100)
   state.go_on()
-  expect state.mode is :choosing and state.best_stars == [0, 0, 0, 0, 0, 1]
+  expect state.mode is :choosing and state.cards.map(entry => entry.stars) == [0, 0, 0, 0, 0, 1]
+}
+
+test "so does winning the sixth, even with a card of my own behind it" {
+  var state = App.new([Entry.new(deck.levels[0])])
+  state.choose(-1)
+  win_with(edit state, 100)
+  state.go_on()
+  expect state.mode is :choosing and state.level_index == 5
 }
 
 test "neither a move nor the pause key starts a round behind the menu" {

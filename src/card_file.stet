@@ -18,6 +18,10 @@ const fixed_marks = ".=#@o"
 // `line` counts from 1, and is none if no line is to blame. A reason only repeats what's printable.
 pub data Mistake { line: Size?, reason: Text }
 
+pub fn Mistake.report(self, file: Str) -> Text {
+  if @line is some(number) { "{file}:{number}: {@reason}" } else { "{file}: {@reason}" }
+}
+
 // What's wrong with the line that's being read.
 data Fault { reason: Text }
 

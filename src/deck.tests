@@ -1,6 +1,7 @@
 // A walkthrough for each card, to show that it can be won without exact timing.
 import ./app { Move }
 import ./bird { Command }
+import ./entries { stars_for_win }
 import ./eye { Spin }
 import ./keyboard { down_arrow, left_arrow, right_arrow }
 import ./onlooker { watch_card }
@@ -85,7 +86,7 @@ fn Recording.go_to(edit self, x: Int, y: Int) {
 test "every card can be won with a third of its string to spare, whenever the player moves" {
   level = levels[each(0..levels.size)]
   steps = walkthrough(level)
-  expect app.stars_for_win(follow(level, steps, 0).game.twists, level.twists) == 3
+  expect stars_for_win(follow(level, steps, 0).game.twists, level.twists) == 3
   for pause in 0..24 {
     game = follow(level, steps, pause).game
     expect (pause, game.seeds, game.last_setback) == (pause, [], none)

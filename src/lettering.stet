@@ -1,6 +1,6 @@
 // Text that both screens use.
 import extra/tui { Frame, Run, Style }
-import ./app { Stars, max_stars }
+import ./entries { Stars, max_stars }
 
 pub const plain = Style {}
 pub const faint = Style { dim: true }

@@ -9,25 +9,26 @@ import extra/term_ui as ui
 import ./app { App }
 import ./deck
 import ./drawings { Backlog, Drawings, TrackedScreen }
+import ./shelf
 import ./view
 
 // Fly a bird on a spinning toy, where recent pictures linger as solid things.
 data Options {
-  print: Text?,  // print card N of the six as a card file, to start from
+  cards: List<cli.File>,  // card files of your own
+  print: Text?,           // print card N of the six as a card file, to start from
 }
 
-Options is cli.Cli { print as "--print N" }
+Options is cli.Cli { cards as "CARD", print as "--print N" }
 
 // How long the program has to finish after a signal such as SIGTERM.
 const time_to_stop = 5s
 
 // Takes over the terminal, runs the view until it ends, and then puts the terminal back.
-fn run_on_screen() -> ui.Ending {
-  var app = App.new()
+fn run_on_screen(edit state: App) -> ui.Ending {
   (ending, received) = terminal.full_screen(time_to_stop, screen => {
     with ScreenIo = screen.io(), Drawings = Backlog.new(), ScreenIo = TrackedScreen {} {
       ui.run(
-        edit app,
+        edit state,
         ui.Options { uses_mouse: false },
         (edit draft, edit provider) => with ui.View = edit provider {
           (columns, rows) = ScreenIo.size()
@@ -53,8 +54,23 @@ fn print_card(number: Str) -> u8 {
 
 fn main() -> u8 {
   options = cli.read<Options>("afterimage") catch e { return cli.report(e) }
-  if options.print is some(number) { return print_card(number) }
-  ending = run_on_screen() catch e {
+  if options.print is some(number) {
+    if options.cards.is_empty() { return print_card(number) }
+    return io.report(1, "afterimage: --print takes no card files")
+  }
+
+  if options.cards.size > shelf.max_cards {
+    return io.report(1, "afterimage: it takes at most {shelf.max_cards} card files")
+  }
+
+  paths = options.cards.map(file => file.path())
+  own_cards = shelf.load(paths) catch bad {
+    for report in bad.reports { io.print_error(report) }
+    return 1
+  }
+
+  var state = App.new(own_cards)
+  ending = run_on_screen(edit state) catch e {
     return io.report(1, "afterimage: can't use the terminal: {e}")
   }
 

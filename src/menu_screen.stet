@@ -2,7 +2,6 @@
 import extra/tui { Frame, Run, Style }
 import ./app { App }
 import ./card { Side }
-import ./deck
 import ./lettering { faint, plain, put_centered, star_text, strong }
 import ./tiles
 
@@ -11,6 +10,7 @@ const toy_left = 28
 const rules_top = 10
 const list_top = 16
 const list_left = 24
+const list_rows = 6
 
 const rim_picture: List<Text> = [
   "╭────────────────────╮",
@@ -46,13 +46,28 @@ pub fn draw(edit screen: Frame, state: App, frame: Int) {
   put_centered(edit screen, 0, Run { text: "T H E   A F T E R I M A G E   C A G E", style: strong })
   draw_toy(edit screen, frame)
   draw_rules(edit screen)
-  for index, level in deck.levels {
-    line = " {index + 1}. {level.name.pad_end(21)} {star_text(state.best_stars[index])} "
-    screen.put(list_left, list_top + index, line, Style { reverse: index == state.level_index })
-  }
-
+  draw_list(edit screen, state)
   keys = Run { text: "↑↓ choose  Enter play  Q quit", style: faint }
   put_centered(edit screen, screen.rows - 1, keys)
+}
+
+// The list scrolls to keep the chosen card near its middle.
+fn draw_list(edit screen: Frame, state: App) {
+  count = state.cards.size
+  first = (state.level_index - list_rows / 2).clamp(0, count - list_rows)
+  for row in 0..list_rows {
+    index = first + row
+    entry = state.cards[index]
+    number = "{index + 1}".pad_start("{count}".size)
+    rating = if state.is_draft(index) { "draft" } else { star_text(entry.stars) }
+    line = " {number}. {entry.level.name.pad_end(21)} {rating} "
+    screen.put(list_left, list_top + row, line, Style { reverse: index == state.level_index })
+  }
+
+  if first > 0 { screen.put(list_left - 2, list_top, "↑", faint) }
+  if first + list_rows < count {
+    screen.put(list_left - 2, list_top + list_rows - 1, "↓", faint)
+  }
 }
 
 fn draw_toy(edit screen: Frame, frame: Int) {

@@ -3,7 +3,6 @@
 // nothing with the code that works out or draws what's solid.
 import extra/tui { Color, Frame, Run, Style }
 import ./card { Card }
-import ./deck
 import ./grid { Cell, columns, rows }
 import ./keyboard { Player }
 import ./round { Round, frame_time }
@@ -46,7 +45,7 @@ pub fn Onlooker.look_away(edit self, frames: Int) {
 fn Onlooker.look(edit self) -> Text {
   frame_before = @player.state.game.scene.frame
   screen = @player.render()
-  sights = read_card(screen, deck.levels[@player.state.level_index].layout.card, @player.state.game)
+  sights = read_card(screen, @player.state.level().layout.card, @player.state.game)
   if @player.state.game.scene.frame == frame_before and @seen.last() is some(last) {
     expect sights == last
   } else {
