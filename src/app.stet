@@ -1,16 +1,14 @@
 // The game as a whole: which card is in the toy, whether it's being played, and the best results.
-import ./bird { Command }
 import ./deck
 import ./entries { Entry, Stars, stars_for_win }
 import ./eye { is_next_frame }
-import ./round { Level, Notch, Round, is_same_moment }
+import ./flights { Flight }
+import ./round { Level, Move, Round, is_same_moment }
 
 // A round is `ready` until the player's first move, and a pause before that move leads back there.
 pub type Mode = choosing | ready | playing | paused(has_begun: Bool)
 
 pub spec fn is_under_way(mode: Mode) -> Bool { mode is :playing | :paused(true) }
-
-pub type Move = steer(Command) | spin(Notch)
 
 pub type App {
   // The six, and then the player's own.
@@ -18,6 +16,8 @@ pub type App {
   pub readonly level_index: Size,
   pub readonly game: Round,
   pub readonly mode: Mode,
+  // The moves of the round in sight.
+  flight: Flight = Flight {},
 }
   // The round in sight is on the card that's named above it, and that gets its stars.
   claim @level_index < @cards.size
@@ -48,7 +48,7 @@ pub fn App.level(self) -> read Level { @cards[@level_index].level.value }
 
 // The six are known to be winnable, but a card of the player's own has to be won first.
 pub fn App.is_draft(self, index: Size) -> Bool {
-  index >= deck.levels.size and @cards[index].stars == 0
+  index >= deck.levels.size and @cards[index].best is none
 }
 
 pub fn App.open_menu(edit self) {
@@ -69,6 +69,7 @@ pub fn App.start_round(edit self) {
 
   @game = @level().start()
   @mode = :ready
+  @flight = Flight {}
 }
 
 // Whether it's the last of the six, or the last of the player's own.
@@ -108,10 +109,8 @@ pub fn App.make_move(edit self, move: Move) {
 
   if @mode is :choosing or @game.outcome() is not none { return }
   @mode = :playing
-  match move {
-    :steer(command) => @game.command(command)
-    :spin(notch) => @game.turn_dial(notch)
-  }
+  @game.make_move(move)
+  @flight.record(@game.scene.frame, move)
 }
 
 pub fn App.pause(edit self) {
@@ -149,10 +148,9 @@ pub fn App.advance(edit self) {
 
   claim @mode == old @mode
 
-  if @mode is not :playing { return }
+  if @mode is not :playing or @game.outcome() is not none { return }
   @game.advance()
-  stars = @stars()
-  @cards[@level_index].award(stars)
+  if @game.outcome() == :won { @cards[@level_index].offer(@flight) }
 }
 
 // The stars that this round has earned.

@@ -1,35 +1,76 @@
-import ./round { Layout }
+import ./card_file
+import ./samples { gap_card }
 
-// Swaps in a round whose one seed is in the nest, and wins it.
-fn win_with(edit state: App, twists: Size) {
+fn at_gap() -> App { App.new([Entry.new(card_file.parse(gap_card))]) }
+
+// Plays a round of The Gap, standing still for this many frames and then walking right.
+fn cross(edit state: App, after_frames: Int = 0) {
   state.start_round()
   state.make_move(:steer(:stop))
-  state.game = Round.new(Layout { ..state.level().layout, seeds: [state.game.nest] }, 2, twists)
-  state.advance()
+  for _ in 0..after_frames { state.advance() }
+  state.make_move(:steer(:head(:right)))
+  while state.game.outcome() is none { state.advance() }
 }
 
-test "a worse win doesn't replace a better one" {
-  var state = App.new()
-  win_with(edit state, 4000)
-  expect state.cards.map(entry => entry.stars) == [2, 0, 0, 0, 0, 0]
-  win_with(edit state, 100)
-  expect state.stars() == 1 and state.cards.map(entry => entry.stars) == [2, 0, 0, 0, 0, 0]
+fn all_stars(state: App) -> List<Stars> { state.cards.map(entry => entry.stars()) }
+
+test "a worse win doesn't replace a better one, and nor does an equal one or a loss" {
+  var state = at_gap()
+  cross(edit state)
+  expect (state.game.scene.frame, state.game.twists) == (34, 688)
+  best = copy state.cards[6].best
+  (wait, frame, twists, stars) = each((10, 44, 508, 2), (1, 34, 688, 3), (50, 73, 0, 0))
+  cross(edit state, wait)
+  expect (state.game.scene.frame, state.game.twists, state.stars()) == (frame, twists, stars)
+  expect state.cards[6].best == best and all_stars(state) == [0, 0, 0, 0, 0, 0, 3]
 }
 
-test "winning the last card leads back to the menu" {
-  var state = App.new()
-  state.choose(-1)
-  win_with(edit state, 100)
+test "a better win replaces a worse one" {
+  var state = at_gap()
+  cross(edit state, 10)
+  expect state.cards[6].best?.twists == 508 and all_stars(state) == [0, 0, 0, 0, 0, 0, 2]
+  cross(edit state)
+  expect state.cards[6].best?.twists == 688 and all_stars(state) == [0, 0, 0, 0, 0, 0, 3]
+}
+
+test "winning the sixth card or my last leads back to the menu" {
+  var state = each(App.new(), at_gap())
+  state.cards[5] = at_gap().cards[6]
+  state.level_index = each(5..state.cards.size)
+  index = copy state.level_index
+  cross(edit state)
   state.go_on()
-  expect state.mode is :choosing and state.cards.map(entry => entry.stars) == [0, 0, 0, 0, 0, 1]
+  expect state.mode is :choosing and state.level_index == index
+  expect all_stars(state) == List.filled_by(state.cards.size, at => if at == index { 3 } else { 0 })
 }
 
-test "so does winning the sixth, even with a card of my own behind it" {
-  var state = App.new([Entry.new(deck.levels[0])])
-  state.choose(-1)
-  win_with(edit state, 100)
-  state.go_on()
-  expect state.mode is :choosing and state.level_index == 5
+type Event = move(Move) | frames(Small) | pause_key | interruption
+type Small = Int where 1 <= it <= 8
+
+test "a flight replays frame for frame, whatever pauses were taken" (
+  choice: u8,
+  events: List<Event>,
+) {
+  var state = at_gap(), flown = List<Round>()
+  state.choose(Int(choice))
+  state.start_round()
+  for event in events {
+    match event {
+      :move(move) => state.make_move(move)
+      :frames(count) => for _ in 0..count {
+        state.advance()
+        if state.game.scene.frame > flown.size { flown.push(state.game) }
+      }
+      :pause_key => state.toggle_pause()
+      :interruption => state.pause()
+    }
+  }
+
+  var replayed = state.level().start()
+  for game in flown {
+    state.flight.play_frame(edit replayed)
+    expect replayed == game
+  }
 }
 
 test "neither a move nor the pause key starts a round behind the menu" {

@@ -1,11 +1,10 @@
 // A walkthrough for each card, to show that it can be won without exact timing.
-import ./app { Move }
 import ./bird { Command }
 import ./entries { stars_for_win }
 import ./eye { Spin }
 import ./keyboard { down_arrow, left_arrow, right_arrow }
 import ./onlooker { watch_card }
-import ./round { Round }
+import ./round { Move, Round }
 
 // `go` heads for a cell, and flaps whenever the bird is below it.
 type Step = spin(Spin) | go(Int, Int)
@@ -18,10 +17,7 @@ data Recording { game: Round, keys: List<Text> = [], typed: Text = "" }
 
 fn Recording.make_move(edit self, move: Move) {
   @typed.add(key_for(move))
-  match move {
-    :steer(command) => @game.command(command)
-    :spin(notch) => @game.turn_dial(notch)
-  }
+  @game.make_move(move)
 }
 
 table key_for(move: Move) -> Str {
@@ -102,6 +98,7 @@ test "every card can be won from the keyboard, and is in full sight all the way"
   expect screen.contains("★★★  Every seed is gathered.") and not screen.contains("○")
   expect screen.contains("The bird is free!") == (index == levels.size - 1)
   expect watcher.player.state.game.twists == played.game.twists
+  expect watcher.player.state.cards[index].best?.twists == played.game.twists
   expect watcher.player.press("m").contains("{levels[index].name.pad_end(21)} ★★★")
 }
 

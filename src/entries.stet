@@ -1,15 +1,27 @@
-// A card in the menu, with its best result.
+// A card in the menu, with its best flight.
+import ./flights { Flight }
 import ./round { Level }
 
 pub const max_stars = 3
 pub type Stars = Int where 0 <= it <= max_stars
 
 // The whole App is copied for each key and frame, so what's large is frozen.
-pub type Entry { pub readonly level: Frozen<Level>, pub readonly stars: Stars }
+pub data Win { flight: Frozen<Flight>, twists: Size }
 
-pub fn Entry.new(take level: Level) -> Entry { Entry { level: Frozen.of(level), stars: 0 } }
+pub type Entry { pub readonly level: Frozen<Level>, pub readonly best: Win? }
 
-pub fn Entry.award(edit self, stars: Stars) { @stars = max(@stars, stars) }
+pub fn Entry.new(take level: Level) -> Entry { Entry { level: Frozen.of(level), best: none } }
+
+// Replays the flight, and keeps it if it wins with more string left than the best so far.
+pub fn Entry.offer(edit self, flight: Flight) {
+  twists = flight.twists_left(@level.value) else return
+  if @best is some(win) and win.twists >= twists { return }
+  @best = Win { flight: Frozen.of(flight), twists }
+}
+
+pub fn Entry.stars(self) -> Stars {
+  if @best is some(win) { stars_for_win(win.twists, @level.twists) } else { 0 }
+}
 
 pub fn stars_for_win(twists_left: Size, twists_at_start: Size) -> Stars {
   if twists_left * 2 >= twists_at_start {

@@ -59,7 +59,7 @@ fn draw_list(edit screen: Frame, state: App) {
     index = first + row
     entry = state.cards[index]
     number = "{index + 1}".pad_start("{count}".size)
-    rating = if state.is_draft(index) { "draft" } else { star_text(entry.stars) }
+    rating = if state.is_draft(index) { "draft" } else { star_text(entry.stars()) }
     line = " {number}. {entry.level.name.pad_end(21)} {rating} "
     screen.put(list_left, list_top + row, line, Style { reverse: index == state.level_index })
   }

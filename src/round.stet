@@ -21,6 +21,8 @@ pub const twists_per_mishap = 400
 pub type Notch = slower | faster
 const pictures_per_notch = 2
 
+pub type Move = steer(Command) | spin(Notch)
+
 pub type Outcome = won | unwound
 
 pub data Setback { mishap: Mishap, frame: Size }
@@ -101,6 +103,13 @@ pub fn Round.turn_dial(edit self, notch: Notch) {
   @dial = match notch {
     :slower => max(@dial - pictures_per_notch, min_spin)
     :faster => min(@dial + pictures_per_notch, max_spin)
+  }
+}
+
+pub fn Round.make_move(edit self, move: Move) {
+  match move {
+    :steer(command) => @command(command)
+    :spin(notch) => @turn_dial(notch)
   }
 }
 

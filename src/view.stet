@@ -1,11 +1,11 @@
 // Keeps the beat, says what each key does, and puts the game in the middle of the terminal.
 import extra/term_ui as ui
 import extra/tui { Frame, Key }
-import ./app { App, Move }
+import ./app { App }
 import ./drawings { Lag }
 import ./menu_screen
 import ./play_screen { height, width }
-import ./round { frame_time }
+import ./round { Move, frame_time }
 
 // This runs again after every key or timer, so it only changes the state inside a handler.
 //
