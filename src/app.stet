@@ -10,14 +10,17 @@ pub type Mode = choosing | ready | playing | paused(has_begun: Bool)
 
 pub spec fn is_under_way(mode: Mode) -> Bool { mode is :playing | :paused(true) }
 
+// The player's moves are recorded as they're made, and a replay makes those of a card's best
+// flight.
+type Pilot = player(Flight) | replay(Frozen<Flight>)
+
 pub type App {
   // The six, and then the player's own.
   pub readonly cards: List<Entry>,
   pub readonly level_index: Size,
   pub readonly game: Round,
   pub readonly mode: Mode,
-  // The moves of the round in sight.
-  flight: Flight = Flight {},
+  pilot: Pilot = :player(Flight {}),
 }
   // The round in sight is on the card that's named above it, and that gets its stars.
   claim @level_index < @cards.size
@@ -69,7 +72,21 @@ pub fn App.start_round(edit self) {
 
   @game = @level().start()
   @mode = :ready
-  @flight = Flight {}
+  @pilot = :player(Flight {})
+}
+
+// Shows the chosen card's flight from its start, if it has one.
+pub fn App.watch(edit self) {
+  win = @cards[@level_index].best else return
+  @pilot = :replay(win.flight)
+  @game = @level().start()
+  @mode = :playing
+}
+
+pub fn App.is_watching(self) -> Bool { @pilot is :replay(_) }
+
+pub fn App.start_over(edit self) {
+  if @is_watching() { @watch() } else { @start_round() }
 }
 
 // Whether it's the last of the six, or the last of the player's own.
@@ -88,7 +105,7 @@ pub fn App.go_on(edit self) {
 
   outcome = @game.outcome() else return
   match outcome {
-    :won if @is_last_card() => @open_menu()
+    :won if @is_watching() or @is_last_card() => @open_menu()
     :won => {
       @open_menu()
       @choose(1)
@@ -108,9 +125,11 @@ pub fn App.make_move(edit self, move: Move) {
   }
 
   if @mode is :choosing or @game.outcome() is not none { return }
-  @mode = :playing
-  @game.make_move(move)
-  @flight.record(@game.scene.frame, move)
+  if edit @pilot is :player(flight) {
+    flight.record(@game.scene.frame, move)
+    @game.make_move(move)
+    @mode = :playing
+  }
 }
 
 pub fn App.pause(edit self) {
@@ -149,8 +168,13 @@ pub fn App.advance(edit self) {
   claim @mode == old @mode
 
   if @mode is not :playing or @game.outcome() is not none { return }
-  @game.advance()
-  if @game.outcome() == :won { @cards[@level_index].offer(@flight) }
+  match @pilot {
+    :replay(flight) => flight.value.play_frame(edit @game)
+    :player(flight) => {
+      @game.advance()
+      if @game.outcome() == :won { @cards[@level_index].offer(flight) }
+    }
+  }
 }
 
 // The stars that this round has earned.

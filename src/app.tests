@@ -66,9 +66,10 @@ test "a flight replays frame for frame, whatever pauses were taken" (
     }
   }
 
+  :player(flight) = state.pilot else panic("it's watching")
   var replayed = state.level().start()
   for game in flown {
-    state.flight.play_frame(edit replayed)
+    flight.play_frame(edit replayed)
     expect replayed == game
   }
 }

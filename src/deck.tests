@@ -102,6 +102,22 @@ test "every card can be won from the keyboard, and is in full sight all the way"
   expect watcher.player.press("m").contains("{levels[index].name.pad_end(21)} ★★★")
 }
 
+test "each of the six shows its flight just as it was flown" {
+  index = each(0..levels.size)
+  var player = keyboard.at_card(index), flown = List<Round>()
+  for keys in follow(levels[index], walkthrough(levels[index]), 0).keys {
+    _ = player.press(keys, 1)
+    flown.push(player.state.game)
+  }
+
+  _ = player.press("mw")
+  for game in flown {
+    expect player.press("", 1).contains("Watching") and player.state.game == game
+  }
+
+  expect player.press(keyboard.enter).contains("{levels[index].name.pad_end(21)} ★★★")
+}
+
 fn route_without_spins(level: Level) -> List<Step> {
   walkthrough(level).filter(step => step is :go(_, _))
 }

@@ -26,6 +26,7 @@ pub const every_key: List<Text> = [
   "p",
   "r",
   "m",
+  "w",
   escape,
 ]
 

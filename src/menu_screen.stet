@@ -47,7 +47,7 @@ pub fn draw(edit screen: Frame, state: App, frame: Int) {
   draw_toy(edit screen, frame)
   draw_rules(edit screen)
   draw_list(edit screen, state)
-  keys = Run { text: "↑↓ choose  Enter play  Q quit", style: faint }
+  keys = Run { text: "↑↓ choose  Enter play  W watch  Q quit", style: faint }
   put_centered(edit screen, screen.rows - 1, keys)
 }
 

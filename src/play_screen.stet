@@ -20,19 +20,27 @@ const low_string_time = 10s
 
 const good_news = Style { color: :green, bold: true, reverse: true }
 const bad_news = Style { color: :red, bold: true, reverse: true }
+const watching_label = Run { text: " Watching ", style: Style { bold: true, reverse: true } }
 
 pub fn draw(edit screen: Frame, state: App) {
   screen.put(1, 0, "{state.level_index + 1}. {state.level().name}", strong)
+  if state.is_watching() { put_centered(edit screen, 0, watching_label) }
   put_at_right(edit screen, 0, seed_gauge(state))
   draw_rim(edit screen)
   tiles.draw(edit screen, 1, card_top, state.game)
   screen.put_row(1, gauge_row, spin_gauge(state.game) + flap_gauge(state.game))
   put_at_right(edit screen, gauge_row, string_gauge(state))
   put_centered(edit screen, gauge_row + 1, message(state))
-  put_centered(edit screen, gauge_row + 2, Run { text: key_help, style: faint })
+  put_centered(edit screen, gauge_row + 2, Run {
+    text: key_help(state.is_watching()),
+    style: faint,
+  })
 }
 
-const key_help = "←→ go  ↓ stop  Space flap  Z/X spin  P pause  R retry  M menu  Q quit"
+table key_help(is_watching: Bool) -> Str {
+  false => "←→ go  ↓ stop  Space flap  Z/X spin  P pause  R retry  M menu  Q quit"
+  true  => "P pause  R start over  M menu  Q quit"
+}
 
 // The rim stops the bird, except at the bottom, where it's open.
 fn draw_rim(edit screen: Frame) {
@@ -107,7 +115,9 @@ fn message(state: App) -> Run {
 }
 
 fn win_notice(state: App) -> Text {
-  next = if state.is_last_card() {
+  next = if state.is_watching() {
+    "Press Enter for the menu."
+  } else if state.is_last_card() {
     "The bird is free! Press Enter."
   } else {
     "Press Enter for the next card."

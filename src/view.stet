@@ -51,6 +51,7 @@ fn menu(edit state: App) {
   if ui.is_pressed(:up) { state.choose(-1) }
   if ui.is_pressed(:down) { state.choose(1) }
   if ui.is_pressed(:enter) or ui.is_pressed(:char(' ')) { state.start_round() }
+  if is_letter_pressed('w') { state.watch() }
   frame = ui.elapsed().ms() / frame_time.ms()
   centered((edit screen) => menu_screen.draw(edit screen, state, frame))
 }
@@ -65,7 +66,7 @@ fn play(edit state: App, is_behind: Bool) {
   })
 
   if is_letter_pressed('p') { state.toggle_pause() }
-  if is_letter_pressed('r') { state.start_round() }
+  if is_letter_pressed('r') { state.start_over() }
   if is_letter_pressed('m') or ui.is_pressed(:escape) { state.open_menu() }
   if ui.is_pressed(:enter) { state.go_on() }
   centered((edit screen) => play_screen.draw(edit screen, state))

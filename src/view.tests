@@ -1,4 +1,7 @@
+import ./card_file
+import ./entries { Entry }
 import ./keyboard { at_card, at_menu, down_arrow, enter, every_key, right_arrow, up_arrow }
+import ./samples
 
 test "the toy waits for the first move" {
   var player = at_card(0)
@@ -143,6 +146,56 @@ test "no keys, even in a burst, keep the game from being drawn" (bursts: List<(u
     keys = every_key[first % every_key.size] + every_key[second % every_key.size]
     expect player.press(keys, 1).contains("Q quit")
   }
+}
+
+// The Gap has been won by walking right, and the player is back in the menu.
+fn after_crossing() -> keyboard.Player {
+  var player = at_menu()
+  player.state = App.new([Entry.new(card_file.parse(samples.gap_card))])
+  _ = player.press(enter + right_arrow, 34)
+  expect player.press(enter).contains("7. The Gap               ★★★")
+  player
+}
+
+test "W does nothing without a flight" {
+  var player = after_crossing()
+  expect player.press(up_arrow) == player.press("w") and player.state.mode is :choosing
+}
+
+test "W shows the flight at normal speed, whatever moves are made, and Enter ends it" {
+  var player = after_crossing()
+  first = player.press(each("w", "W"))
+  expect first.contains("Watching") and first.contains("R start over")
+  for frame in 1..=34 {
+    screen = player.press("{keyboard.left_arrow} z{enter}", 1)
+    expect player.state.game.scene.frame == frame
+    expect screen.contains("★★★  Every seed is gathered. Press Enter for the menu.")
+      == (frame == 34)
+  }
+
+  expect player.state.game.twists == 688
+  expect player.press(enter).contains("Enter play")
+  expect not player.press(enter, 5).contains("Watching") and player.state.mode is :ready
+}
+
+test "R starts the flight over, and M leaves it" {
+  var player = after_crossing()
+  fifth = player.press("w", 5)
+  _ = player.press(each("", "p"), each(3, 40))
+  expect player.press("r", 5) == fifth
+  expect player.press("m").contains("Enter play")
+}
+
+test "a flight is paused as a round is, and only P sets it going" {
+  var player = after_crossing()
+  _ = player.press("w", 5)
+  undergo(edit player, each(Event.pause_key, Event.suspend, Event.long_freeze, Event.shrink))
+  _ = player.press("", 1)
+  player.resize((80, 24))
+  paused = player.press(right_arrow, 10)
+  expect paused.contains("Paused") and paused.contains("Watching")
+  expect player.state.game.scene.frame == 5
+  expect player.press("p", 29).contains("★★★") and player.state.game.twists == 688
 }
 
 // What may happen to the game. A stall is a machine that's too busy for a minute.
