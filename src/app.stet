@@ -14,13 +14,17 @@ pub spec fn is_under_way(mode: Mode) -> Bool { mode is :playing | :paused(true) 
 // flight.
 type Pilot = player(Flight) | replay(Frozen<Flight>)
 
+// What has become of the flight, once a card of the player's own has been won.
+pub type Saving = settled | due | failed(reason: Text)
+
 pub type App {
   // The six, and then the player's own.
   pub readonly cards: List<Entry>,
   pub readonly level_index: Size,
   pub readonly game: Round,
   pub readonly mode: Mode,
-  pilot: Pilot = :player(Flight {}),
+  pub readonly saving: Saving = :settled,
+  pilot: Pilot = :player(Flight.new()),
 }
   // The round in sight is on the card that's named above it, and that gets its stars.
   claim @level_index < @cards.size
@@ -72,7 +76,8 @@ pub fn App.start_round(edit self) {
 
   @game = @level().start()
   @mode = :ready
-  @pilot = :player(Flight {})
+  @pilot = :player(Flight.new())
+  @saving = :settled
 }
 
 // Shows the chosen card's flight from its start, if it has one.
@@ -81,6 +86,7 @@ pub fn App.watch(edit self) {
   @pilot = :replay(win.flight)
   @game = @level().start()
   @mode = :playing
+  @saving = :settled
 }
 
 pub fn App.is_watching(self) -> Bool { @pilot is :replay(_) }
@@ -172,9 +178,15 @@ pub fn App.advance(edit self) {
     :replay(flight) => flight.value.play_frame(edit @game)
     :player(flight) => {
       @game.advance()
-      if @game.outcome() == :won { @cards[@level_index].offer(flight) }
+      if @game.outcome() != :won { return }
+      @cards[@level_index].offer(flight)
+      if @level_index >= deck.levels.size { @saving = :due }
     }
   }
+}
+
+pub fn App.finish_saving(edit self, failure: Text?) {
+  @saving = if failure is some(reason) { :failed(reason) } else { :settled }
 }
 
 // The stars that this round has earned.

@@ -14,7 +14,7 @@ test "a replay plays on without keys, on the card as it's now drawn" {
 }
 
 test "moves that fall due after the round has ended make no difference" {
-  var flight = Flight {}
+  var flight = Flight.new()
   flight.record(0, :steer(:head(:right)))
   flight.record(each(34, 35, 9000), :steer(:head(:left)))
   expect flight.twists_left(card_file.parse(gap_card)) == 688

@@ -24,7 +24,7 @@ Options is cli.Cli { cards as "CARD", print as "--print N" }
 const time_to_stop = 5s
 
 // Takes over the terminal, runs the view until it ends, and then puts the terminal back.
-fn run_on_screen(edit state: App) -> ui.Ending {
+fn run_on_screen(edit state: App, card_paths: [Path]) -> ui.Ending {
   (ending, received) = terminal.full_screen(time_to_stop, screen => {
     with ScreenIo = screen.io(), Drawings = Backlog.new(), ScreenIo = TrackedScreen {} {
       ui.run(
@@ -33,6 +33,7 @@ fn run_on_screen(edit state: App) -> ui.Ending {
         (edit draft, edit provider) => with ui.View = edit provider {
           (columns, rows) = ScreenIo.size()
           view.show(edit draft, columns, rows, Drawings.lag())
+          save_if_due(edit draft, card_paths)
         },
       )
     }
@@ -41,6 +42,14 @@ fn run_on_screen(edit state: App) -> ui.Ending {
   // If a signal stopped the program, it exits by that signal once main has returned.
   if received is some(signal) { Signals.exit_with_signal(signal) }
   ending
+}
+
+// This runs in the same event as the winning frame, so no key, not even Q, can come first.
+fn save_if_due(edit state: App, card_paths: [Path]) {
+  if state.saving is not :due { return }
+  own_index = state.level_index - deck.levels.size
+  failure = shelf.save_flight(card_paths, own_index, state.cards[state.level_index])
+  state.finish_saving(failure)
 }
 
 fn print_card(number: Str) -> u8 {
@@ -70,7 +79,7 @@ fn main() -> u8 {
   }
 
   var state = App.new(own_cards)
-  ending = run_on_screen(edit state) catch e {
+  ending = run_on_screen(edit state, paths) catch e {
     return io.report(1, "afterimage: can't use the terminal: {e}")
   }
 

@@ -28,6 +28,11 @@ pub fn draw(edit screen: Frame, state: App) {
   put_at_right(edit screen, 0, seed_gauge(state))
   draw_rim(edit screen)
   tiles.draw(edit screen, 1, card_top, state.game)
+  if state.saving is :failed(reason) {
+    notice = Run { text: " The flight couldn't be saved: {reason}. ", style: bad_news }
+    put_centered(edit screen, card_top + rows, notice)
+  }
+
   screen.put_row(1, gauge_row, spin_gauge(state.game) + flap_gauge(state.game))
   put_at_right(edit screen, gauge_row, string_gauge(state))
   put_centered(edit screen, gauge_row + 1, message(state))

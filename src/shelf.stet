@@ -1,9 +1,16 @@
-// The player's own cards, as files on disk.
+// The player's own cards, as files on disk, each with its flight beside it.
+import bytes
+import file_details
 import io
 import ./card_file { Mistake }
 import ./entries { Entry }
+import ./flights { Flight }
+import ./round { Level }
 
 pub const max_cards = 50
+
+// How long a save waits for another copy of the game to finish saving the same flight.
+const time_to_wait = 2s
 
 // There's a line for each bad file.
 pub data BadCards { reports: List<Text> }
@@ -20,9 +27,83 @@ pub fn load(cards: [Path]) -> List<Entry> {
       continue
     }
 
-    loaded.push(Entry.new(level))
+    var entry = Entry.new(level)
+    if read_flight(path) is some(flight) { entry.offer(flight) }
+    loaded.push(entry)
   }
 
   if not reports.is_empty() { fail BadCards { reports } }
   loaded
+}
+
+fn flight_path(card_path: Path) -> Path { "{card_path}.flight" }
+
+// A flight that's damaged or can't be read is no error. It just doesn't count.
+fn read_flight(card_path: Path) -> Flight? {
+  bytes.try_decode<Flight>(try read_if_possible(flight_path(card_path)))
+}
+
+// This doesn't wait for a pipe, or read a device for ever.
+fn read_if_possible(path: Path) -> List<u8>? {
+  file_details.open_regular_file(path).read_all() catch _ { none }
+}
+
+table Refusal | reason: Str {
+  not_a_file  | "its name is taken by a folder or a link"
+  is_a_card   | "its name is taken by a card"
+  redrawn     | "the card's file has changed"
+}
+
+// Saves the best flight of one of the cards. Returns the reason if it can't.
+pub fn save_flight(cards: [Path], index: Size, entry: Entry) -> Text? {
+  win = entry.best else panic("a round that was won replays as a win")
+
+  // A signal that arrives now mustn't cancel the save.
+  as_cleanup(() => save_unless_beaten(cards, index, win.flight.value, entry.level.value)) catch e {
+    return match e {
+      Refusal(refusal) => refusal.reason
+      io.Error(error) => "{error.reason}"
+    }
+  }
+
+  none
+}
+
+fn save_unless_beaten(cards: [Path], index: Size, flight: Flight, level: Level) {
+  // With nothing to write, it doesn't matter whether the folder can be written to.
+  if read_flight(cards[index]) is some(saved) and saved.is_as_good_as(flight, level) { return }
+
+  // A link that came with a friend's card could lead to any file.
+  path = flight_path(cards[index])
+  if file_details.metadata(path, false) is some(found) and found.kind is not :file {
+    fail Refusal.not_a_file
+  }
+
+  for card_path in cards {
+    if io.is_same_file(path, card_path) { fail Refusal.is_a_card }
+  }
+
+  // Another copy of the game may be saving too, so the choice is made in the update's own turn.
+  io.update(path, wait: time_to_wait, found => {
+    contents = found else return bytes.encode(flight)
+    next_contents(contents, flight, level, read_level(cards[index]))
+  })
+}
+
+fn read_level(card_path: Path) -> Level? { to_level(try read_if_possible(card_path)) }
+
+fn to_level(contents: [u8]) -> Level? {
+  card_file.parse(contents) catch _ { none }
+}
+
+// What a flight's file is to hold once `flight` has won `level`. `drawn` is the card as its file
+// has it now, which may have been edited since the game started.
+fn next_contents(contents: [u8], flight: Flight, level: Level, drawn: Level?) -> List<u8> {
+  if to_level(contents) is not none { fail Refusal.is_a_card }
+  if bytes.try_decode<Flight>(contents) is some(saved) {
+    if saved.is_as_good_as(flight, level) { return contents }
+    if drawn is some(current) and saved.is_as_good_as(flight, current) { fail Refusal.redrawn }
+  }
+
+  bytes.encode(flight)
 }

@@ -1,7 +1,11 @@
 // These tests run the real main on a simulated machine, with a disk and a terminal of 78 by 24.
+import random
 import extra/tui
-import server/scenarios { HostProcess, run_command, start_command, wait, write_file }
-import ./keyboard { down_arrow, enter, right_arrow, up_arrow }
+import server/scenarios {
+  HostProcess, main_host, read_file, read_file_bytes, remove_file, set_disk_fault, run_command,
+  start_command, wait, write_file,
+}
+import ./keyboard { ctrl_z, down_arrow, enter, left_arrow, right_arrow, up_arrow }
 import ./main as program
 import ./samples { gap_card, gap_card_with }
 import ./deck
@@ -47,10 +51,39 @@ fn Sitting.cross(edit self, after_frames: Int = 0) -> Text {
   @press(right_arrow, 4s)
 }
 
+const flight_file = "gap.card.flight"
+const not_saved = "The flight couldn't be saved"
+
+fn saved_flight() -> List<u8> {
+  read_file_bytes(flight_file) else panic("no flight was saved")
+}
+
+fn flight_files() -> List<Text> {
+  main_host().run_function(() => io.list_names(".")).filter(name => name.contains(".flight"))
+}
+
+// What the menu says of The Gap when the game is next started.
+fn rating_at_next_start(card_path: Str = "gap.card") -> Text {
+  var sitting = sit_down(card_path)
+  rating = sitting.choice().trim_prefix("7. The Gap ")
+  _ = sitting.press("q")
+  expect sitting.process.exit_code() == 0
+  rating
+}
+
+// Wins The Gap with a saved flight, and goes back to the menu.
+fn after_crossing(after_frames: Int = 0) -> Sitting {
+  var sitting = sit_down()
+  screen = sitting.cross(after_frames)
+  expect screen.contains("Every seed is gathered.") and not screen.contains(not_saved)
+  _ = sitting.press(enter)
+  sitting
+}
+
 test "a card of my own is a draft until it's won, and then Enter leads to the menu" {
   with_gap_card(() => {
     var sitting = sit_down()
-    expect sitting.choice() == "7. The Gap draft"
+    expect sitting.choice() == "7. The Gap draft" and sitting.choice("w") == "7. The Gap draft"
     expect sitting.choice(up_arrow) == "6. The Afterimage Cage ☆☆☆"
     _ = sitting.press(down_arrow)
     expect sitting.cross().contains("★★★  Every seed is gathered.")
@@ -120,6 +153,7 @@ test "the menu scrolls through 50 cards of my own, and Enter after a win opens t
     expect sitting.cross().contains("Press Enter for the next card.")
     expect sitting.press(enter).starts_with(" 8. The Gap")
     expect sitting.choice("m") == "8. The Gap draft"
+    expect flight_files() == ["7.card.flight"]
   })
 }
 
@@ -128,5 +162,164 @@ test "51 cards are refused, and so is a card with --print" {
     (arguments, reason) = each((write_copies(51), "at most 50"), ("--print 1 gap.card", "no card"))
     refusal = run_command(arguments)
     expect refusal.exit_code == 1 and refusal.stdout == "" and refusal.stderr.contains(reason)
+  })
+}
+
+test "a card and its flight can be given to a friend" {
+  with_gap_card(() => {
+    _ = after_crossing()
+    expect flight_files() == [flight_file] and read_file("gap.card") == gap_card
+    write_file("friend/gift.card", gap_card)
+    write_file("friend/gift.card.flight", saved_flight())
+    expect rating_at_next_start("friend/gift.card") == "★★★"
+  })
+}
+
+test "watching takes no moves, comes back paused after Ctrl-Z, and saves nothing" {
+  with_gap_card(() => {
+    var sitting = after_crossing()
+    if each(false, true) { remove_file(flight_file) }
+    before = read_file_bytes(flight_file)
+    expect sitting.press("w", 500ms).contains("Watching")
+    _ = sitting.press("{left_arrow} z", 500ms)
+    paused = sitting.press(ctrl_z, 3s)
+    expect paused.contains("Paused") and sitting.press(right_arrow, 1s) == paused
+    expect sitting.press("p", 3s).contains("★★★  Every seed is gathered.")
+    expect sitting.choice(enter) == "7. The Gap ★★★"
+    expect read_file_bytes(flight_file) == before and read_file("gap.card") == gap_card
+  })
+}
+
+test "a slower or an equal win leaves the saved flight as it was" {
+  (frames, stars) = each((10, "★★☆"), (1, "★★★"))
+  with_gap_card(() => {
+    var sitting = after_crossing()
+    before = saved_flight()
+    screen = sitting.cross(frames)
+    expect screen.contains("{stars}  Every seed") and not screen.contains(not_saved)
+    expect sitting.choice(enter) == "7. The Gap ★★★" and saved_flight() == before
+  })
+}
+
+test "a quicker win replaces a slower one" {
+  with_gap_card(() => {
+    var sitting = after_crossing(10)
+    expect rating_at_next_start() == "★★☆"
+    _ = sitting.cross()
+    expect sitting.choice(enter) == "7. The Gap ★★★" and rating_at_next_start() == "★★★"
+  })
+}
+
+test "a saved flight is judged by the card as it's now drawn" {
+  with_gap_card(() => {
+    _ = after_crossing()
+    flight = saved_flight()
+    for (contents, rating) in [
+      (gap_card_with(3, "spin 2"), "draft"),
+      (gap_card_with(4, "string 594"), "draft"),
+      (gap_card_with(4, "string 595"), "★☆☆"),
+      (gap_card.replace("o..........", "..........o"), "★★☆"),
+      (gap_card, "★★★"),
+    ] {
+      write_file("gap.card", contents)
+      expect rating_at_next_start() == rating and saved_flight() == flight
+    }
+  })
+}
+
+test "a damaged or losing flight is no error, and stays until I win" {
+  var rng = random.new(7)
+  useless: List<u8> = each(
+    [],
+    List.filled_by(300, _ => u8(rng.below(256))),
+    bytes.encode(Flight { moves: [[:steer(:stop)]] }),
+  )
+  with_gap_card(() => {
+    write_file(flight_file, useless)
+    var sitting = sit_down()
+    expect sitting.choice("w") == "7. The Gap draft"
+    expect sitting.press(enter + down_arrow, 8s).contains("The string has unwound")
+    expect saved_flight() == useless
+    _ = sitting.press("m")
+    _ = sitting.cross()
+    expect rating_at_next_start() == "★★★"
+  })
+}
+
+test "an empty or cut-off flight doesn't count, even where a bird could win without a move" {
+  whole = bytes.encode(Flight { moves: [[:steer(:stop)]] })
+  size = each(0..=whole.size)
+  with_gap_card(() => {
+    write_file("gap.card", gap_card_with(19, "@o".pad_end(38, '.')))
+    write_file(flight_file, whole[..size])
+    expect rating_at_next_start() == if size == whole.size { "★★★" } else { "draft" }
+  })
+}
+
+test "if the save fails, the screen says so, and the win counts until I quit" {
+  is_disk_full = each(false, true)
+  with_gap_card(() => {
+    if is_disk_full { set_disk_fault(:full) } else { write_file("{flight_file}/inside", "") }
+    var sitting = sit_down()
+    screen = sitting.cross()
+    expect screen.contains("★★★  Every seed is gathered.") and screen.contains(not_saved)
+    expect sitting.choice(enter) == "7. The Gap ★★★"
+    watched = sitting.press("w", 4s)
+    expect watched.contains("Watching") and watched.contains("★★★  Every seed is gathered.")
+    expect not watched.contains(not_saved) and rating_at_next_start() == "draft"
+  })
+}
+
+test "a slower win saves the quicker flight that couldn't be saved before" {
+  with_gap_card(() => {
+    var sitting = sit_down()
+    set_disk_fault(:full)
+    expect sitting.cross().contains(not_saved)
+    set_disk_fault(:ok)
+    _ = sitting.press(enter)
+    expect not sitting.cross(10).contains(not_saved) and rating_at_next_start() == "★★★"
+  })
+}
+
+test "the six save nothing" {
+  with_gap_card(() => {
+    var sitting = sit_down()
+    _ = sitting.press(down_arrow + enter)
+    for (keys, frames) in keyboard.first_card_win { _ = sitting.press(keys, 100ms * frames) }
+    expect sitting.choice("m") == "1. The Passing Twig ★★★" and flight_files() == []
+  })
+}
+
+test "a card that has the flight's name isn't written to" {
+  // A card that's in the game counts even if it's half edited by now.
+  (arguments, contents) = each(("gap.card", gap_card), ("gap.card {flight_file}", "name Half"))
+  with_gap_card(() => {
+    write_file(flight_file, gap_card)
+    var sitting = sit_down(arguments)
+    write_file(flight_file, contents)
+    expect sitting.cross().contains("{not_saved}: its name is taken by a card.")
+    expect read_file(flight_file) == contents
+  })
+}
+
+test "a save doesn't follow a link" {
+  target: Path = each("gap.card", "diary.txt")
+  with_gap_card(() => {
+    write_file("diary.txt", "Dear diary")
+    main_host().run_function(() => file_details.make_symlink(target, "gap.card.flight"))
+    var sitting = sit_down()
+    expect sitting.cross().contains(not_saved)
+    expect read_file("gap.card") == gap_card and read_file("diary.txt") == "Dear diary"
+  })
+}
+
+test "a win on the card as it was doesn't cost me the flight for the card as it is" {
+  with_gap_card(() => {
+    var earlier = sit_down()
+    write_file("gap.card", gap_card_with(19, "o.@".pad_end(38, '.')))
+    flight = bytes.encode(Flight { moves: [[:steer(:head(:left))]] })
+    write_file(flight_file, flight)
+    expect earlier.cross().contains("{not_saved}: the card's file has changed.")
+    expect saved_flight() == flight and rating_at_next_start() == "★★★"
   })
 }
