@@ -1,5 +1,6 @@
 // These tests run the real main on a simulated machine, with a disk and a terminal of 78 by 24.
 import random
+import sim
 import extra/tui
 import server/scenarios {
   HostProcess, main_host, read_file, read_file_bytes, remove_file, set_disk_fault, run_command,
@@ -7,6 +8,7 @@ import server/scenarios {
 }
 import ./keyboard { ctrl_z, down_arrow, enter, left_arrow, right_arrow, up_arrow }
 import ./main as program
+import ./round { Move }
 import ./samples { gap_card, gap_card_with }
 import ./deck
 
@@ -321,5 +323,72 @@ test "a win on the card as it was doesn't cost me the flight for the card as it 
     write_file(flight_file, flight)
     expect earlier.cross().contains("{not_saved}: the card's file has changed.")
     expect saved_flight() == flight and rating_at_next_start() == "★★★"
+  })
+}
+
+// Sets the bird walking, so that it will win, and save its flight, within the next second.
+fn Sitting.approach_seed(edit self, after_frames: Int = 0) {
+  _ = @press(enter)
+  if after_frames > 0 { _ = @press(down_arrow, 100ms * after_frames) }
+  _ = @press(right_arrow, 3s)
+}
+
+test "whatever interrupts a save, the old flight or the new one is left whole" {
+  set_time_limit(120s)
+  with_gap_card(() => {
+    write_file(flight_file, bytes.encode(slow_flight))
+    main_host().run_function(() => io.sync_tree("."))
+    var sitting = sit_down()
+    sitting.approach_seed()
+    simulate(() => wait(1s))
+    expect saved_flight() == bytes.encode(slow_flight)
+      or saved_flight() == bytes.encode(quick_flight)
+    expect read_file("gap.card") == gap_card
+  })
+}
+
+const walk: List<Move> = [:steer(:head(:right))]
+const quick_flight = Flight { moves: [walk] }
+const slow_flight = Flight { moves: List.filled(10, List<Move>()) + [walk] }
+
+test "Q or a signal just behind the winning frame doesn't lose the flight" {
+  is_signal = each(false, true)
+  with_gap_card(() => {
+    var sitting = sit_down()
+    sitting.approach_seed()
+    set_disk_fault(:slow(500ms))
+    wait(500ms)
+    expect read_file_bytes(flight_file) is none
+    if is_signal { sitting.process.signal(:term) } else { sitting.process.type_text("q") }
+    expect sitting.process.wait_for_exit(5s) is not none
+    expect saved_flight() == bytes.encode(quick_flight)
+  })
+}
+
+test "a slower win doesn't replace a flight that another copy of the game has saved meanwhile" {
+  with_gap_card(() => {
+    var slower = sit_down()
+    _ = after_crossing()
+    screen = slower.cross(10)
+    expect screen.contains("★★☆  Every seed") and not screen.contains(not_saved)
+    expect saved_flight() == bytes.encode(quick_flight)
+  })
+}
+
+test "if two copies of the game save at the same time, the better flight stays" {
+  set_time_limit(120s)
+  with_gap_card(() => {
+    var slower = sit_down(), quicker = sit_down()
+    _ = slower.press(enter + down_arrow, 1s)
+    _ = quicker.press(enter + right_arrow, 0ms)
+    _ = slower.press(right_arrow, 3200ms)
+    expect flight_files() == []
+    simulate(only: [], () => {
+      sim.set_max_delay(200ms)
+      wait(5s)
+    })
+
+    expect saved_flight() == bytes.encode(quick_flight)
+    expect slower.press("").contains("★★☆  Every seed")
   })
 }
