@@ -1,6 +1,6 @@
 // The game as a whole: which card is in the toy, whether it's being played, and the best results.
 import ./deck
-import ./entries { Entry, Stars, stars_for_win }
+import ./entries { Entry, Stars, is_kept_or_beaten, stars_for_win }
 import ./eye { is_next_frame }
 import ./flights { Flight }
 import ./round { Level, Move, Round, is_same_moment }
@@ -32,15 +32,28 @@ pub type App {
     or identical(@game.scene.card.value, @cards[@level_index].level.layout.card)
   // **A round waits for the first move,** just as its card lays it out.
   claim if @mode is :ready | :paused(false) { @cards[@level_index].level.value.is_at_start(@game) }
-  claim every method except [make_move] {
+  claim every method except [make_move, watch, start_over] {
     if is_under_way(@mode) { is_under_way(old @mode) }
   }
-  // **Only a move or the pause key sets the toy going.**
-  claim every method except [make_move, toggle_pause] {
+  // **Only a move or the pause key sets the toy going,** unless it's to show a flight.
+  claim every method except [make_move, toggle_pause, watch, start_over] {
     if @mode is :playing { old @mode is :playing }
   }
-  // **Only a frame moves a round on.** The other two exceptions begin a new one.
-  claim every method except [advance, start_round, go_on] { is_same_moment(old @game, @game) }
+  // **Only a frame moves a round on.** The other exceptions begin a new one.
+  claim every method except [advance, start_round, go_on, watch, start_over] {
+    is_same_moment(old @game, @game)
+  }
+  // **The round that I fly is the one that its flight replays,** and so is the one that I watch.
+  claim @mode is :choosing or match @pilot {
+    :player(flight) => flight.is_record_of(@cards[@level_index].level.value, @game)
+    :replay(flight) => @cards[@level_index].is_showing(flight.value, @game)
+  }
+  // **No card loses its flight,** except to a better one, and only a frame of my own can bring
+  // that.
+  claim every method except [advance] { identical(@cards, old @cards) }
+  claim every method except [advance] {
+    if @saving is :due { old @saving is :due }
+  }
 
 pub fn App.new(own_cards: [Entry] = []) -> App {
   App {
@@ -82,16 +95,26 @@ pub fn App.start_round(edit self) {
 
 // Shows the chosen card's flight from its start, if it has one.
 pub fn App.watch(edit self) {
+  claim if @cards[@level_index].best is none {
+    identical(self, old self)
+  } else {
+    @is_watching() and @mode is :playing and @level().is_at_start(@game)
+  }
+
   win = @cards[@level_index].best else return
-  @pilot = :replay(win.flight)
   @game = @level().start()
   @mode = :playing
+  @pilot = :replay(win.flight)
   @saving = :settled
 }
 
 pub fn App.is_watching(self) -> Bool { @pilot is :replay(_) }
 
 pub fn App.start_over(edit self) {
+  claim @is_watching() == (old self).is_watching() and @level_index == old @level_index
+  claim @is_watching() or @mode is :ready
+  claim old @mode is :choosing or @level().is_at_start(@game)
+
   if @is_watching() { @watch() } else { @start_round() }
 }
 
@@ -121,10 +144,10 @@ pub fn App.go_on(edit self) {
   }
 }
 
-// Any move sets the toy going, unless there's no round in sight to play.
+// Any move sets the toy going, unless there's no round in sight for the player to fly.
 pub fn App.make_move(edit self, move: Move) {
   claim @game.twists == old @game.twists
-  claim if old @mode is :choosing or (old @game).outcome() is not none {
+  claim if old @mode is :choosing or (old @game).outcome() is not none or (old self).is_watching() {
     identical(self, old self)
   } else {
     @mode is :playing
@@ -132,7 +155,9 @@ pub fn App.make_move(edit self, move: Move) {
 
   if @mode is :choosing or @game.outcome() is not none { return }
   if edit @pilot is :player(flight) {
+    spec before = flight
     flight.record(@game.scene.frame, move)
+    proof flights.past_is_kept(before, flight, @cards[@level_index].level.value, @game.scene.frame)
     @game.make_move(move)
     @mode = :playing
   }
@@ -166,12 +191,33 @@ pub fn App.advance(edit self) {
   claim if old @mode is not :playing { identical(self, old self) }
 
   // **Otherwise exactly one frame of the round is played,** so all that it claims holds here too.
-  claim if old @mode is :playing { identical(@game, (old @game).one_frame_later()) }
-  claim if old @mode is :playing and (old @game).outcome() is none {
-    is_next_frame(old @game.scene, @game.scene, old @game.dial)
+  // A replay makes its moves first.
+  claim if old @mode is :playing and not @is_watching() {
+    identical(@game, (old @game).one_frame_later())
   }
 
-  claim @mode == old @mode
+  claim if old @mode is :playing and (old @game).outcome() is none {
+    is_next_frame(old @game.scene, @game.scene, @game.dial)
+  } else {
+    identical(self, old self)
+  }
+
+  claim @mode == old @mode and @level_index == old @level_index and identical(@pilot, old @pilot)
+
+  // **Watching keeps and saves nothing.**
+  claim if @is_watching() { identical(@cards, old @cards) and @saving == old @saving }
+  claim @cards.size == old @cards.size
+  claim every at, entry in @cards {
+    identical(entry.level, (old @cards)[at].level)
+      and is_kept_or_beaten((old @cards)[at].best, entry.best)
+  }
+
+  // **A win always leaves the card with a flight that's at least as good.**
+  claim if (old @game).outcome() is none and @game.outcome() == :won and not @is_watching() {
+    @cards[@level_index].best is some(win)
+      and win.twists >= @game.twists
+      and if @level_index >= 6 { @saving is :due }
+  }
 
   if @mode is not :playing or @game.outcome() is not none { return }
   match @pilot {

@@ -1,6 +1,6 @@
 // A card in the menu, with its best flight.
 import ./flights { Flight }
-import ./round { Level }
+import ./round { Level, Round }
 
 pub const max_stars = 3
 pub type Stars = Int where 0 <= it <= max_stars
@@ -9,17 +9,46 @@ pub type Stars = Int where 0 <= it <= max_stars
 pub data Win { flight: Frozen<Flight>, twists: Size }
 
 pub type Entry { pub readonly level: Frozen<Level>, pub readonly best: Win? }
+  // **The flight that's kept really wins this very card,** with the string that gives its stars.
+  claim if @best is some(win) { win.flight.value.wins(@level.value, win.twists) }
+  claim every method { identical(@level, old @level) }
+  // **It's only ever replaced by one that leaves more string.**
+  claim every method { is_kept_or_beaten(old @best, @best) }
+
+pub spec fn is_kept_or_beaten(before: Win?, now: Win?) -> Bool {
+  identical(now, before)
+    or (now is some(better) and if before is some(win) { better.twists > win.twists })
+}
+
+// The round is one of the frames of this card's best flight.
+pub spec fn Entry.is_showing(self, flight: Flight, game: Round) -> Bool {
+  @best is some(win)
+    and win.flight.value == flight
+    and identical(flight.round_at(@level.value, game.scene.frame), game)
+}
 
 pub fn Entry.new(take level: Level) -> Entry { Entry { level: Frozen.of(level), best: none } }
 
 // Replays the flight, and keeps it if it wins with more string left than the best so far.
 pub fn Entry.offer(edit self, flight: Flight) {
+  claim every twists: Size {
+    if flight.wins(@level.value, twists) { @best is some(win) and win.twists >= twists }
+  }
+
+  claim identical(@best, old @best) or @best is some(win) and win.flight.value == flight
+
   twists = flight.twists_left(@level.value) else return
   if @best is some(win) and win.twists >= twists { return }
   @best = Win { flight: Frozen.of(flight), twists }
 }
 
 pub fn Entry.stars(self) -> Stars {
+  claim (result == 0) == (@best is none)
+  claim if @best is some(win) {
+    (result == 3) == (2 * win.twists >= @level.twists)
+      and (result >= 2) == (4 * win.twists >= @level.twists)
+  }
+
   if @best is some(win) { stars_for_win(win.twists, @level.twists) } else { 0 }
 }
 

@@ -12,6 +12,10 @@ import ./drawings { Backlog, Drawings, TrackedScreen }
 import ./shelf
 import ./view
 
+// **Only a card's flight is ever written to,** by an update that replaces it whole.
+claim never uses files except [files.read, io.update]
+claim never uses io.update except [shelf.save_flight]
+
 // Fly a bird on a spinning toy, where recent pictures linger as solid things.
 data Options {
   cards: List<cli.File>,  // card files of your own

@@ -56,6 +56,8 @@ table Refusal | reason: Str {
 
 // Saves the best flight of one of the cards. Returns the reason if it can't.
 pub fn save_flight(cards: [Path], index: Size, entry: Entry) -> Text? {
+  claim before io.update(path: updated) { identical(updated, flight_path(cards[index])) }
+
   win = entry.best else panic("a round that was won replays as a win")
 
   // A signal that arrives now mustn't cancel the save.
@@ -99,6 +101,15 @@ fn to_level(contents: [u8]) -> Level? {
 // What a flight's file is to hold once `flight` has won `level`. `drawn` is the card as its file
 // has it now, which may have been edited since the game started.
 fn next_contents(contents: [u8], flight: Flight, level: Level, drawn: Level?) -> List<u8> {
+  // **A flight that wins, on either drawing, is only replaced by one that leaves more string.**
+  claim if succeeds and result != contents and bytes.try_decode<Flight>(contents) is some(saved) {
+    flight.beats(saved, level) and if drawn is some(current) { flight.beats(saved, current) }
+  }
+
+  claim if succeeds {
+    result == contents or bytes.try_decode<Flight>(result) == flight
+  }
+
   if to_level(contents) is not none { fail Refusal.is_a_card }
   if bytes.try_decode<Flight>(contents) is some(saved) {
     if saved.is_as_good_as(flight, level) { return contents }
