@@ -157,6 +157,8 @@ pub fn App.make_move(edit self, move: Move) {
   if edit @pilot is :player(flight) {
     spec before = flight
     flight.record(@game.scene.frame, move)
+
+    // The frames so far replay as they did, so the new move is all that has to be accounted for.
     proof flights.past_is_kept(before, flight, @cards[@level_index].level.value, @game.scene.frame)
     @game.make_move(move)
     @mode = :playing

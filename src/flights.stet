@@ -28,12 +28,7 @@ pub fn Flight.play_frame(self, edit game: Round) {
   claim if (old game).outcome() is none { is_next_frame(old game.scene, game.scene, game.dial) }
 
   if @moves.get(game.scene.frame) is some(due) {
-    for at, move in due {
-      invariant identical(after_moves(old game, due[..at]), game)
-      invariant is_same_moment(old game, game)
-
-      game.make_move(move)
-    }
+    for move in due { game.make_move(move) }
   }
 
   game.advance()
