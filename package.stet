@@ -5,4 +5,4 @@ limits src/main.stet
   // A flight goes beside its card, in any folder, and `args` would only cover the card itself.
   may edit anything
   may run nothing
-  only src/shelf may use files
+  only src/shelf, test/largest may use files
