@@ -1,8 +1,11 @@
 // An Onlooker checks the whole card at every frame, so these tests only have to bring up each thing
 // that might get in its way.
+import ./card_file
 import ./deck
+import ./entries { Entry }
 import ./keyboard { down_arrow, left_arrow, right_arrow, up_arrow }
-import ./onlooker { watch_card }
+import ./onlooker { Onlooker, watch_card }
+import ./samples
 
 test "every card is in full sight at every spin, and nothing on it vanishes unwarned" {
   index = each(0..deck.levels.size)
@@ -35,6 +38,21 @@ test "the card is in full sight when a rising twig, smeared into a pillar, has c
   var watcher = watch_card(3)
   _ = watcher.press("zzzz{right_arrow}", 10)
   expect watcher.press("{down_arrow}xxxxxxx", 12).contains("You were caged")
+}
+
+test "the card is in full sight when a save has failed, and while its flight is watched" {
+  var player = keyboard.at_menu()
+  player.state = App.new([Entry.new(card_file.parse(samples.gap_card))])
+  _ = player.press(keyboard.enter)
+  var flier = Onlooker { player }
+  _ = flier.press(right_arrow, 34)
+  flier.player.state.finish_saving("the disk is full")
+  expect flier.press("").contains("The flight couldn't be saved: the disk is full.")
+
+  _ = flier.player.press("mw")
+  var watcher = Onlooker { player: flier.player }
+  last = watcher.press("", 34)
+  expect last.contains("Watching") and last.contains("Every seed is gathered.")
 }
 
 table Key | typed: Text {

@@ -56,6 +56,10 @@ fn Sitting.cross(edit self, after_frames: Int = 0) -> Text {
 const flight_file = "gap.card.flight"
 const not_saved = "The flight couldn't be saved"
 
+const walk: List<Move> = [:steer(:head(:right))]
+const quick_flight = Flight { moves: [walk] }
+const slow_flight = Flight { moves: List.filled(10, List<Move>()) + [walk] }
+
 fn saved_flight() -> List<u8> {
   read_file_bytes(flight_file) else panic("no flight was saved")
 }
@@ -304,6 +308,17 @@ test "a card that has the flight's name isn't written to" {
   })
 }
 
+test "a flight that can't be read is no error, and isn't replaced" {
+  with_gap_card(() => {
+    write_file(flight_file, bytes.encode(quick_flight))
+    main_host().run_function(() => file_details.chmod("gap.card.flight", 0o200))
+    var sitting = sit_down()
+    expect sitting.choice() == "7. The Gap draft" and sitting.cross(10).contains(not_saved)
+    main_host().run_function(() => file_details.chmod("gap.card.flight", 0o600))
+    expect rating_at_next_start() == "★★★"
+  })
+}
+
 test "a save doesn't follow a link" {
   target: Path = each("gap.card", "diary.txt")
   with_gap_card(() => {
@@ -346,10 +361,6 @@ test "whatever interrupts a save, the old flight or the new one is left whole" {
     expect read_file("gap.card") == gap_card
   })
 }
-
-const walk: List<Move> = [:steer(:head(:right))]
-const quick_flight = Flight { moves: [walk] }
-const slow_flight = Flight { moves: List.filled(10, List<Move>()) + [walk] }
 
 test "Q or a signal just behind the winning frame doesn't lose the flight" {
   is_signal = each(false, true)
