@@ -65,7 +65,8 @@
   until the round ends.
 - Each win on a card of mine saves its best flight, so it also makes up for a save that failed. The
   flight that's on disk at that moment stays if it wins with at least as much string left, even if
-  another copy of the game put it there, or it's for a later drawing of the card.
+  another copy of the game put it there, or it's for a later drawing of the card. The menu only
+  learns of such a flight at the next start.
 - A flight that can't be read counts as none, and isn't replaced. Nor is a link or a card that has
   the flight's name. The screen then says that the flight couldn't be saved.
 - Watching starts at once, and so does starting it over.

@@ -3,7 +3,7 @@
 A terminal game. You fly a bird on a spinning card that has a moving scene on each side, and
 whatever still lingers in the eye is solid. Spin faster and passing twigs smear into a bridge, but
 sliding bars smear into a wall, and the string unwinds sooner. Gather every seed before it runs out.
-There are six cards.
+There are six cards, and you can draw your own.
 
     spin 2     ░░░░        ░░░░        ░░░░
     spin 6     ▓▓▓▓░░░░    ▓▓▓▓░░░░    ▓▓▓▓░░░░
@@ -25,6 +25,7 @@ It needs a UTF-8 terminal of at least 78 by 24, and can be played without colors
 | Z or - | Spins slower |
 | X or + | Spins faster |
 | P, R, M, Q | Pause, retry, menu, quit |
+| W, in the menu | Shows the chosen card's best flight, if it has one |
 
 On the first card, press X four times, wait for the twigs to join, and press → to walk across.
 
@@ -33,6 +34,85 @@ second, and P or any move goes on with it. What you type during such a freeze is
 Q, Ctrl-C and Ctrl-Z. The game only learns of a freeze once it has something to draw and the buffers on
 the way to the terminal are full, so it plays on and takes keys until then. Keys that a stalled
 connection delivers after its output has resumed count as new ones.
+
+## Drawing a card
+Print one of the six to start from, change it in any editor, and play it. You can name up to 50 files,
+and they follow the six in the menu.
+
+    tmp/main --print 1 > mine.card
+    tmp/main mine.card
+
+A card file has a few settings, then the line `card`, and then 18 rows of 38 characters. On this one,
+twigs drift left across a gap, and the spin is just fast enough to smear them into a bridge.
+
+    name The Gap
+    hint Walk right.
+    spin 10
+    string 1300
+    stream < garden left 2 6
+    card
+    ......................................
+    ......................................
+    ......................................
+    ......................................
+    ......................................
+    ......................................
+    ......................................
+    ......................................
+    ......................................
+    ......................................
+    ......................................
+    ......................................
+    ..@.................o.................
+    ======<<<<<<<<<<======================
+    ......................................
+    ......................................
+    ......................................
+    ......................................
+
+The settings may come in any order, with blank lines among them. Write only printable ASCII. Windows
+line endings are fine.
+
+| Setting | What it says |
+|-|-|
+| `name TEXT` | The card's name, of 1 to 21 characters |
+| `hint TEXT` | Up to 76 characters to show under the card. You can leave it out |
+| `spin N` | The spin at the start: an even number from 2 to 16 |
+| `string N` | The twists of string, from 100 to 60000. A second uses 100 at spin 2, and 240 at spin 16 |
+| `stream MARK SIDE FLOW LENGTH PERIOD` | A procession of twigs or bars. Have as many as you like |
+
+| In a row | What it is |
+|-|-|
+| `.` | Air |
+| `=` and `#` | A branch and iron, which are always solid |
+| `@` | The nest, where the bird starts. There's exactly one, so put something under it |
+| `o` | A seed. A card has 1 to 20 |
+| A stream's mark | A cell that the stream passes through. If the mark is `*`, it holds a seed too |
+
+A stream moves one step at each turn of the card, which is five times a second.
+- MARK is any one visible character but `.`, `=`, `#`, `@` and `o`. It can have a stream on each side.
+- SIDE is `garden` for twigs, or `cage` for bars.
+- FLOW is `left`, `right`, `up` or `down`. Or it's `around:COLUMN,ROW` for a wheel that turns clockwise
+  about that cell in 48 steps. The top left cell is `1,1`.
+- Each twig or bar is LENGTH steps long, and a new one comes every PERIOD steps, with
+  0 < LENGTH < PERIOD ≤ 48. A wheel's period has to divide 48.
+
+A stream's gaps close at a spin of 2 × (PERIOD − LENGTH + 1), which is 10 above. Make a bridge flow
+against the bird, or it can walk along on one twig.
+
+If a file has a mistake, the game doesn't start. It names the first one in each file, as in
+`mine.card:3: the spin is an even number from 2 to 16`, and exits with 1.
+
+## Flights
+Your card says `draft` in the menu until you win it. Your moves, frame by frame, are then saved beside
+it as `mine.card.flight`, and only a win that leaves more string replaces them. If that can't be saved,
+the screen says so, and the win counts until you quit. The six keep their flights until you quit, too.
+
+Give a friend both files. The game replays the flight as it starts, so the stars in the menu show that
+the card can be won as it's now drawn. If you edit it so that the flight loses, it's a draft again.
+
+W shows the flight. Moves do nothing while you watch, R starts it over, and Enter at the end goes back
+to the menu.
 
 ## What's proved
 **The scene**
@@ -54,8 +134,9 @@ connection delivers after its output has resumed count as new ones.
   cell is clear, and it stays gathered. A round is won exactly when no seed is left.
 
 **The string**
-- A round waits as its card lays it out, with all its seeds and string, until the first move. Pausing
-  doesn't start it, and only a move or the pause key sets a paused round going.
+- A round that you fly waits as its card lays it out, with all its seeds and string, until the first
+  move. Pausing doesn't start it, and only a move or the pause key sets a paused round going. A flight
+  that you watch starts at once, from the same place, and no move changes it or ends its pause.
 - Pausing, and going on with the pause key, leave the whole round as it was, with the bird's heading
   and flaps.
 - Each frame of play shortens the string by just what NOTES.md says, and a round that's over stays as
@@ -64,6 +145,17 @@ connection delivers after its output has resumed count as new ones.
   78 by 24, or while the terminal hasn't taken the last drawing. Frames are only played on the beats
   of a timer that's set to a tenth of a second.
 
+**Flights**
+- A card has stars exactly when it has a flight. That flight wins that very card when it's replayed,
+  and the stars are those for the string that it leaves.
+- At every frame, the round that you fly is just what replaying its flight gives, whatever pauses you
+  took. So is the round that you watch.
+- While the game runs, a card's flight is only replaced by one that leaves more string, and each win
+  leaves it with one that's at least as good. Watching changes no card's flight, and asks for no save.
+- A flight reads back from its bytes as it was. The bytes chosen for its file replace a winning flight
+  only with one that leaves more string.
+- The program writes to no path but that of a card's flight, and only by the library's `io.update`.
+
 ### Where the proofs stop
 - They take each picture as it's given, and end at the tile that's chosen for a cell, before its colors
   are rounded to those that the terminal has.
@@ -71,6 +163,7 @@ connection delivers after its output has resumed count as new ones.
   bar that lands on it.
 - They don't say which key is a move or a pause, that the terminal's size and its delays are read
   rightly, or that the timer keeps time.
+- They take a card as it was read from its file, and a flight's file as the save finds it.
 - They're about calls that return. Indexes and arithmetic that the compiler can't prove safe are
   checked at run time. That nothing is drawn on a nest is checked as each card is laid out.
 
@@ -81,20 +174,24 @@ connection delivers after its output has resumed count as new ones.
   so on all six cards: at every spin, along each walkthrough, and with generated keys and terminal
   sizes. Each notice is brought up on at least one card.
 - That with just 16 colors, solid tiles still show, and no other has the warning's colors.
-- That each card can be won with string to spare, by a walkthrough that's tried with 24 timings and
+- That each of the six can be won with string to spare, by a walkthrough that's tried with 24 timings and
   typed in once as keys, and that the same route doesn't win without changing the spin.
 - Which keys start, pause, retry and leave a round, against a plain model that also has stalls, Ctrl-Z,
   long freezes and a terminal that shrinks.
 - That a terminal which freezes is still shown every frame, in turn.
 - That Ctrl-Z and a long freeze are noticed and pause the round, that a shorter freeze doesn't, and that
   the keys from a long one are dropped.
-- The other keys, the gauges, the menu and the stars.
+- Reading card files, reporting their mistakes, and `--print`.
+- That a flight is loaded at the start and saved after a win, under the right name, and never over a
+  card or through a link. That a crash, a power cut, a signal or a second copy of the game leaves a
+  whole flight, and doesn't swap a better one for a worse.
+- The other keys, the gauges, and what the menu shows, including `draft` and the stars.
 
 ## Where things are
-In src/, `card`, `eye`, `bird`, `round` and `app` have the rules, each building on the one before.
-`deck` has the cards, drawn as text for `sketch` to read. `view` has the keys, and `tiles`,
-`play_screen` and `menu_screen` do the drawing. `drawings` notices a frozen terminal, and the keys that
-were typed at it.
+In src/, `card`, `eye`, `bird`, `round`, `flights`, `entries` and `app` have the rules, each building
+on the one before. `card_file` reads a card, and `sketch` lays out its drawing. `deck` has the six, and
+`shelf` loads your own and saves their flights. `view` has the keys, and `tiles`, `play_screen` and
+`menu_screen` do the drawing. `drawings` notices a frozen terminal, and the keys that were typed at it.
 
 The tests share `samples`, which has small cards, `keyboard`, which plays by keys, and `onlooker`,
 which reads the card back from the screen.
