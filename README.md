@@ -154,7 +154,8 @@ to the menu.
   leaves it with one that's at least as good. Watching changes no card's flight, and asks for no save.
 - A flight reads back from its bytes as it was. The bytes chosen for its file replace a winning flight
   only with one that leaves more string.
-- The program writes to no path but that of a card's flight, and only by the library's `io.update`.
+- The program changes files only by giving the path of a card's flight to the library's `io.update`,
+  which writes a hidden file beside it and renames that into place.
 
 ### Where the proofs stop
 - They take each picture as it's given, and end at the tile that's chosen for a cell, before its colors
