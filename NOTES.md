@@ -1,10 +1,7 @@
 # Notes
 
 ## Open questions about the spec
-- **Should one of the six say `draft` until it's won?** Here it shows ☆☆☆ as before, since each is
-  known to be winnable. Only a card from a file can be a draft.
-- **May a card's rows have blank lines among them?** Here that's a mistake, since it would hide a row
-  that was left empty. Blank lines may come before the line `card`, and after the last row.
+None.
 
 ## Rules that must always hold
 1. What's solid is exactly what the most recent pictures show, and the spin says how many count.
@@ -23,6 +20,8 @@
 11. A flight replays exactly as I flew it, frame for frame, whatever pauses and breaks I took.
 12. Playing or watching never costs me a winning flight, except for one that leaves more string.
 13. A card file is never written to, and an interrupted save leaves the old flight whole.
+14. The ghost is always just where its flight's bird was, after as many frames as I've played.
+15. With the ghost or without it, the same moves give me the same round, stars and saved flight.
 
 ## Other rules
 - There are ten frames a second, from each side of the card in turn. The scenes keep that pace at
@@ -55,10 +54,13 @@
 - A win earns three stars with half of the string left, two with a quarter, and otherwise one.
 - Every card is open from the start. The six keep their best flights, and so their stars, until the
   program ends.
+- One of the six never says `draft`. It shows ☆☆☆ until it's won.
 - Escape also opens the menu, which abandons the round.
 - Enter after a win opens the next card, but after the sixth or the last of mine, it opens the menu.
 - A card file gives each of `name`, `hint`, `spin` and `string` once at most. Its numbers are plain
   digits, and may have extra spaces around them. A `*` on the card needs a stream with that mark.
+- A blank line among a card's rows is refused. Blank lines may come before the line `card`, and after
+  the last row.
 - More than 50 card files, a `--print` that isn't from 1 to 6, and `--print` with card files are all
   refused with status 1.
 - A flight is a round's moves, frame by frame. A replay makes them, and then plays on without keys
@@ -70,3 +72,11 @@
 - A flight that can't be read counts as none, and isn't replaced. Nor is a link or a card that has
   the flight's name. The screen then says that the flight couldn't be saved.
 - Watching starts at once, and so does starting it over.
+- In a round that I fly, G shows or hides a ghost of the flight that the card had when the round began.
+  It's off when the program starts, and my choice lasts until I quit. G isn't a move.
+- G works, and the line of keys names it, all through such a round, even once the ghost has gone or the
+  round is over. It does nothing in the menu, while watching, or in a round that began without a flight,
+  even after that round's win has made one.
+- The ghost is gone from the frame after its flight wins. If my round ends first, it stays where it is.
+- My bird or a seed shows instead of the ghost, and the ghost shows instead of the nest. It flies at its
+  own flight's spin, so it can be in a cell that's solid for me. It then covers only half of that cell.
