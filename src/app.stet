@@ -1,8 +1,10 @@
 // The game as a whole: which card is in the toy, whether it's being played, and the best results.
+import ./bird { Bird }
 import ./deck
 import ./entries { Entry, Stars, is_kept_or_beaten, stars_for_win }
 import ./eye { is_next_frame }
 import ./flights { Flight }
+import ./ghosts { Ghost }
 import ./round { Level, Move, Round, is_same_moment }
 
 // A round is `ready` until the player's first move, and a pause before that move leads back there.
@@ -25,6 +27,9 @@ pub type App {
   pub readonly mode: Mode,
   pub readonly saving: Saving = :settled,
   pilot: Pilot = :player(Flight.new()),
+  // The ghost keeps flying while it's hidden, so that it can be shown at any frame.
+  ghost: Ghost? = none,
+  wants_ghost: Bool = false,
 }
   // The round in sight is on the card that's named above it, and that gets its stars.
   claim @level_index < @cards.size
@@ -90,6 +95,7 @@ pub fn App.start_round(edit self) {
   @game = @level().start()
   @mode = :ready
   @pilot = :player(Flight.new())
+  @ghost = @cards[@level_index].best.map(win => Ghost.new(win.flight, @level()))
   @saving = :settled
 }
 
@@ -105,10 +111,22 @@ pub fn App.watch(edit self) {
   @game = @level().start()
   @mode = :playing
   @pilot = :replay(win.flight)
+  @ghost = none
   @saving = :settled
 }
 
 pub fn App.is_watching(self) -> Bool { @pilot is :replay(_) }
+
+// Whether there's a round in sight with a flight to race, even if its ghost is hidden or has gone.
+pub fn App.has_ghost(self) -> Bool { @mode is not :choosing and @ghost is not none }
+
+pub fn App.toggle_ghost(edit self) {
+  if @has_ghost() { @wants_ghost = not @wants_ghost }
+}
+
+pub fn App.ghost_in_sight(self) -> Bird? {
+  if @has_ghost() and @wants_ghost { (try @ghost).flier() } else { none }
+}
 
 pub fn App.start_over(edit self) {
   claim @is_watching() == (old self).is_watching() and @level_index == old @level_index
@@ -226,6 +244,7 @@ pub fn App.advance(edit self) {
     :replay(flight) => flight.value.play_frame(edit @game)
     :player(flight) => {
       @game.advance()
+      if edit @ghost is some(ghost) { ghost.advance() }
       if @game.outcome() != :won { return }
       @cards[@level_index].offer(flight)
       if @level_index >= deck.levels.size { @saving = :due }

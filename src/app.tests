@@ -1,4 +1,5 @@
 import ./card_file
+import ./grid { Cell }
 import ./samples { gap_card }
 
 fn at_gap() -> App { App.new([Entry.new(card_file.parse(gap_card))]) }
@@ -72,6 +73,63 @@ test "a flight replays frame for frame, whatever pauses were taken" (
     flight.play_frame(edit replayed)
     expect replayed == game
   }
+}
+
+// Where W has the bird after each number of frames, up to its win.
+fn watched_path(take state: App) -> List<Cell> {
+  state.watch()
+  var path: List<Cell> = [state.game.flier.cell()]
+  while state.game.outcome() is none {
+    state.advance()
+    path.push(state.game.flier.cell())
+  }
+
+  path
+}
+
+type RaceEvent = play(Event) | walk_right | long_wait | ghost_key | retry
+
+test "the ghost is where W has the bird, and my round goes as it does without one" (
+  head_start: Small,
+  events: List<RaceEvent>,
+) {
+  var racing = at_gap(), alone = at_gap(), is_on = false
+  cross(edit racing, 2 * head_start)
+  cross(edit alone, 2 * head_start)
+  var path = List<Cell>()
+  for event in [RaceEvent.retry] + events {
+    undergo(edit racing, event)
+    undergo(edit alone, event)
+    alone.ghost = none
+    if event is :retry { path = watched_path(racing) }
+    if event is :ghost_key { is_on = not is_on }
+    expect racing.ghost_in_sight().map(ghost => ghost.cell())
+      == if is_on { path.get(racing.game.scene.frame) } else { none }
+    expect App { ..racing, ghost: none, wants_ghost: false } == alone
+  }
+}
+
+fn undergo(edit state: App, event: RaceEvent) {
+  match event {
+    :play(:move(move)) => state.make_move(move)
+    :play(:frames(count)) => for _ in 0..count { state.advance() }
+    :play(:pause_key) => state.toggle_pause()
+    :play(:interruption) => state.pause()
+    :walk_right => state.make_move(:steer(:head(:right)))
+    :long_wait => for _ in 0..20 { state.advance() }
+    :ghost_key => state.toggle_ghost()
+    :retry => state.start_over()
+  }
+}
+
+test "the ghost can't be turned on from the menu" {
+  var state = at_gap()
+  cross(edit state)
+  state.start_round()
+  state.open_menu()
+  state.toggle_ghost()
+  state.start_round()
+  expect state.has_ghost() and state.ghost_in_sight() is none
 }
 
 test "neither a move nor the pause key starts a round behind the menu" {
