@@ -27,6 +27,7 @@ pub const every_key: List<Text> = [
   "r",
   "m",
   "w",
+  "g",
   escape,
 ]
 

@@ -13,8 +13,9 @@ const warning_time_frames = 4
 
 type Sight = clear | solid | warned
 
-// `seen` has what each cell looked like in the latest frames, oldest first.
-pub data Onlooker { player: Player, seen: List<List<Sight>> = [] }
+// `seen` has what each cell looked like in the latest frames, oldest first. `ghost_path` has
+// where a ghost must be shown after each number of frames.
+pub data Onlooker { player: Player, seen: List<List<Sight>> = [], ghost_path: List<Cell> = [] }
 
 pub fn watch_card(index: Size, terminal: (Int, Int) = (80, 24)) -> Onlooker {
   var onlooker = Onlooker { player: keyboard.at_card(index) }
@@ -45,7 +46,8 @@ pub fn Onlooker.look_away(edit self, frames: Int) {
 fn Onlooker.look(edit self) -> Text {
   frame_before = @player.state.game.scene.frame
   screen = @player.render()
-  sights = read_card(screen, @player.state.level().layout.card, @player.state.game)
+  ghost = @ghost_path.get(@player.state.game.scene.frame)
+  sights = read_card(screen, @player.state.level().layout.card, @player.state.game, ghost)
   if @player.state.game.scene.frame == frame_before and @seen.last() is some(last) {
     expect sights == last
   } else {
@@ -75,7 +77,7 @@ fn halves_of(run: Run) -> List<Half> {
   run.text.char_list().map(glyph => Half { glyph, style: run.style })
 }
 
-fn read_card(screen: Frame, painted: Card, game: Round) -> List<Sight> {
+fn read_card(screen: Frame, painted: Card, game: Round, ghost: Cell?) -> List<Sight> {
   lines = screen.runs().map(runs => runs.flat_map(halves_of))
   rim_row = lines.find_where(line => line.any(half => half.glyph == '╭')) else panic("no rim")
   rim_column = lines[rim_row].find_where(half => half.glyph == '╭') else panic("no rim")
@@ -87,7 +89,8 @@ fn read_card(screen: Frame, painted: Card, game: Round) -> List<Sight> {
     for x in 0..columns {
       cell = Cell { x, y }
       line = lines[rim_row + 1 + y]
-      sight = read_tile(line[rim_column + 1 + 2 * x], line[rim_column + 2 + 2 * x], cell, game)
+      column = rim_column + 1 + 2 * x
+      sight = read_tile(line[column], line[column + 1], cell, game, ghost)
       expect (cell, sight is not :clear)
         == (cell, pictures.any(shown => painted.shows(shown, cell)))
       sights.push(sight)
@@ -97,8 +100,8 @@ fn read_card(screen: Frame, painted: Card, game: Round) -> List<Sight> {
   sights
 }
 
-// Only the bird, the nest and the seeds may be drawn on the card, each in its own cell.
-fn read_tile(left: Half, right: Half, cell: Cell, game: Round) -> Sight {
+// Only the bird, the ghost, the nest and the seeds may be drawn on the card, each in its own cell.
+fn read_tile(left: Half, right: Half, cell: Cell, game: Round, ghost: Cell?) -> Sight {
   sight: Sight = match right.glyph {
     '█' | '▓' | '║' => :solid
     '░' => :warned
@@ -113,6 +116,12 @@ fn read_tile(left: Half, right: Half, cell: Cell, game: Round) -> Sight {
 
   if cell == game.flier.cell() {
     expect (left.glyph, right.glyph) is ('◄', '◆' | '▲' | '▼') | ('◆' | '▲' | '▼', '►')
+  } else if cell == ghost and not game.seeds.has(cell) {
+    expect if sight is :clear {
+      (left.glyph, right.glyph) is ('◁', '◇') | ('◇', '▷')
+    } else {
+      left.glyph == '◇'
+    }
   } else if cell == game.nest {
     expect "{left.glyph}{right.glyph}" == `\/`
   } else {

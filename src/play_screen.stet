@@ -27,7 +27,7 @@ pub fn draw(edit screen: Frame, state: App) {
   if state.is_watching() { put_centered(edit screen, 0, watching_label) }
   put_at_right(edit screen, 0, seed_gauge(state))
   draw_rim(edit screen)
-  tiles.draw(edit screen, 1, card_top, state.game)
+  tiles.draw(edit screen, 1, card_top, state.game, state.ghost_in_sight())
   if state.saving is :failed(reason) {
     notice = Run { text: " The flight couldn't be saved: {reason}. ", style: bad_news }
     put_centered(edit screen, card_top + rows, notice)
@@ -37,14 +37,15 @@ pub fn draw(edit screen: Frame, state: App) {
   put_at_right(edit screen, gauge_row, string_gauge(state))
   put_centered(edit screen, gauge_row + 1, message(state))
   put_centered(edit screen, gauge_row + 2, Run {
-    text: key_help(state.is_watching()),
+    text: key_help(state.is_watching(), state.has_ghost()),
     style: faint,
   })
 }
 
-table key_help(is_watching: Bool) -> Str {
-  false => "←→ go  ↓ stop  Space flap  Z/X spin  P pause  R retry  M menu  Q quit"
-  true  => "P pause  R start over  M menu  Q quit"
+table key_help(is_watching: Bool, has_ghost: Bool) -> Str {
+  false | false => "←→ go  ↓ stop  Space flap  Z/X spin  P pause  R retry  M menu  Q quit"
+  false | true  => "←→ go  ↓ stop  Space flap  Z/X spin  G ghost  P pause  R retry  M menu  Q quit"
+  true  | _     => "P pause  R start over  M menu  Q quit"
 }
 
 // The rim stops the bird, except at the bottom, where it's open.

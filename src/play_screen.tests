@@ -3,6 +3,7 @@
 import ./card_file
 import ./deck
 import ./entries { Entry }
+import ./grid { Cell }
 import ./keyboard { down_arrow, left_arrow, right_arrow, up_arrow }
 import ./onlooker { Onlooker, watch_card }
 import ./samples
@@ -53,6 +54,41 @@ test "the card is in full sight when a save has failed, and while its flight is 
   var watcher = Onlooker { player: flier.player }
   last = watcher.press("", 34)
   expect last.contains("Watching") and last.contains("Every seed is gathered.")
+}
+
+// Notes where W has the bird at each frame, and then opens the card with the ghost on.
+fn race_flight(take player: keyboard.Player) -> Onlooker {
+  _ = player.press("mw")
+  var path: List<Cell> = [player.state.game.flier.cell()]
+  while player.state.game.outcome() is none {
+    player.state.advance()
+    path.push(player.state.game.flier.cell())
+  }
+
+  _ = player.press("m{keyboard.enter}g")
+  Onlooker { player, ghost_path: path }
+}
+
+test "the card is in full sight while a ghost flaps, turns and gathers its seeds" {
+  var player = keyboard.at_card(0)
+  for (keys, frames) in keyboard.first_card_win { _ = player.press(keys, frames) }
+  var racer = race_flight(player)
+  expect racer.press(down_arrow, racer.ghost_path.size).contains("Seeds ○○○○○○○○")
+}
+
+test "a ghost that slipped past a bar doesn't hide the wall that my faster spin makes of it" {
+  barred = samples.gap_card
+    .replace("spin 10", "spin 2")
+    .replace("garden left 2 6", "cage left 1 8")
+    .replace("<<<<<<<<<<", "==========")
+    .replace("@............", "@.........<<<")
+  var player = keyboard.at_menu()
+  player.state = App.new([Entry.new(card_file.parse(barred))])
+  _ = player.press(keyboard.enter + right_arrow, 50)
+  var racer = race_flight(player)
+  _ = racer.press("xxxxxxx")
+  screens = List.filled_by(racer.ghost_path.size, _ => racer.press(""))
+  expect screens.any(screen => screen.contains("◇║"))
 }
 
 table Key | typed: Text {

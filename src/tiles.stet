@@ -1,6 +1,6 @@
 // Draws the card. Each cell is a tile of two characters, which makes it about square.
 import extra/tui { Color, Frame, Run, Style }
-import ./bird { Bird }
+import ./bird { Bird, Heading }
 import ./card { Side, always_inked }
 import ./eye { Eye }
 import ./grid { Cell, columns, rows }
@@ -25,6 +25,7 @@ table Fill | glyph: Str {
 // yellow, so nothing else that's solid may use them.
 const warning_style = Style { color: :numbered(215), background: :numbered(130) }
 const seed_color: Color = :numbered(226)
+const ghost_color: Color = :numbered(252)
 const bird_style = Style { color: :numbered(123), background: paper, bold: true }
 
 // A smear darkens with each turn since it was inked.
@@ -75,21 +76,24 @@ fn smear_ink(side: Side, turns: Size) -> Ink {
 }
 
 // Draws the card with its top left corner at this column and row.
-pub fn draw(edit screen: Frame, left: Int, top: Int, game: Round) {
+pub fn draw(edit screen: Frame, left: Int, top: Int, game: Round, ghost: Bird? = none) {
   for y in 0..rows {
     for x in 0..columns {
-      draw_tile(edit screen, left + 2 * x, top + y, game, Cell { x, y })
+      draw_tile(edit screen, left + 2 * x, top + y, game, ghost, Cell { x, y })
     }
   }
 }
 
-fn draw_tile(edit screen: Frame, column: Int, row: Int, game: Round, cell: Cell) {
+fn draw_tile(edit screen: Frame, column: Int, row: Int, game: Round, ghost: Bird?, cell: Cell) {
   ink = ink_at(game.scene, cell)
   screen.put(column, row, ink.fill.glyph.repeat(2), ink.style)
 
   // The bird and its nest are never in a solid cell. A seed can be, so it covers only half of one.
   if cell == game.flier.cell() {
     screen.put(column, row, bird_glyphs(game.flier, game.scene), bird_style)
+  } else if ghost is some(rival) and cell == rival.cell() and not game.seeds.has(cell) {
+    style = Style { color: ghost_color, background: ink.style.background }
+    screen.put(column, row, ghost_glyphs(rival.facing, ink.fill), style)
   } else if cell == game.nest {
     screen.put(column, row, `\/`, Style { color: :numbered(180), background: paper })
   } else if game.seeds.has(cell) {
@@ -103,6 +107,14 @@ fn bird_glyphs(flier: Bird, scene: Eye) -> Text {
     :left => "◄{body}"
     :right => "{body}►"
   }
+}
+
+// The ghost is hollow. It flies at its own spin, so its cell may be solid for the player, and then
+// it covers only half of it.
+table ghost_glyphs(facing: Heading, fill: Fill) -> Str {
+  :left  | :air => "◁◇"
+  :right | :air => "◇▷"
+  _      | _    => "◇"
 }
 
 // A row of sample tiles, each with its name.

@@ -6,13 +6,15 @@ import ./eye { Spin, max_spin, min_spin, warning_frames }
 import ./round { Notch }
 import ./samples { layout_with }
 
-fn drawn(game: Round) -> Frame {
+fn drawn(game: Round, ghost: Bird? = none) -> Frame {
   var screen = Frame.new((width, rows))
-  draw(edit screen, 0, 0, game)
+  draw(edit screen, 0, 0, game, ghost)
   screen
 }
 
-fn top_line(game: Round) -> Text { drawn(game).text().lines()[0].trim_end() }
+fn top_line(game: Round, ghost: Bird? = none) -> Text {
+  drawn(game, ghost).text().lines()[0].trim_end()
+}
 
 test "each kind of thing has a glyph of its own" {
   game = Round.new(layout_with(["@o=#>>>>>>}}}}}}}}", "="]), 6, 100)
@@ -30,6 +32,25 @@ test "the bird shows which way it faces, and leaves its nest behind" {
   game.advance()
   game.advance()
   expect top_line(game) == `●   ◄◆\/`
+}
+
+test "the ghost gives way to the bird and a seed, and hides only half of a solid cell" {
+  (x, line) = each(
+    (0, "◆►●     ░░▓▓▓▓    ░░░░║║"),
+    (1, "◆►●     ░░▓▓▓▓    ░░░░║║"),
+    (4, "◆►●     ◇░▓▓▓▓    ░░░░║║"),
+    (5, "◆►●     ░░◇▓▓▓    ░░░░║║"),
+    (7, "◆►●     ░░▓▓▓▓◇▷  ░░░░║║"),
+    (11, "◆►●     ░░▓▓▓▓    ░░░░◇║"),
+  )
+  game = Round.new(layout_with(["@o..>>>>>>}}}}}}}}", "="]), 6, 100)
+  expect top_line(game, Bird.new(Cell { x, y: 0 })) == line
+}
+
+test "the ghost shows which way it faces" {
+  var ghost = Bird.new(Cell { x: 2, y: 0 })
+  ghost.obey(:head(:left))
+  expect top_line(Round.new(layout_with(["@o", "="]), 2, 100), ghost) == "◆►● ◁◇"
 }
 
 type Move = steer(Command) | spin(Notch) | wait
@@ -119,5 +140,15 @@ test "however many colors the terminal has, a solid tile shows, and only a warni
     for color in [sent.color, sent.background] {
       expect (color == warning.color or color == warning.background) == (ink.fill is :warning)
     }
+  }
+}
+
+test "however many colors the terminal has, the ghost shows on any tile, and isn't amber" {
+  palette = each(ColorSupport.ansi16, ColorSupport.ansi256, ColorSupport.true_color)
+  warning = as_sent(warning_style, palette)
+  for background in solid_inks().map(ink => ink.style.background) + [paper] {
+    sent = as_sent(Style { color: ghost_color, background }, palette)
+    expect sent.color != sent.background
+    expect sent.color != warning.color and sent.color != warning.background
   }
 }

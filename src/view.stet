@@ -66,6 +66,7 @@ fn play(edit state: App, is_behind: Bool) {
   })
 
   if is_letter_pressed('p') { state.toggle_pause() }
+  if is_letter_pressed('g') { state.toggle_ghost() }
   if is_letter_pressed('r') { state.start_over() }
   if is_letter_pressed('m') or ui.is_pressed(:escape) { state.open_menu() }
   if ui.is_pressed(:enter) { state.go_on() }
