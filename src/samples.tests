@@ -1,7 +1,8 @@
 // Small cards for tests.
 import ./card { Card }
+import ./flights { Flight }
 import ./grid { Cell, columns, rows }
-import ./round { Layout }
+import ./round { Layout, Move }
 import ./sketch { Stream }
 
 // Twigs are marked by the way that they move, and so are bars: { and } sweep, and v slides down.
@@ -57,6 +58,11 @@ pub const gap_card = """
   ......................................
 
   """
+
+// These win The Gap in frames 34 and 44.
+const walk: List<Move> = [:steer(:head(:right))]
+pub const quick_flight = Flight { moves: [walk] }
+pub const slow_flight = Flight { moves: List.filled(10, List<Move>()) + [walk] }
 
 // The same file, with other text in place of one line. Lines count from 1.
 pub fn gap_card_with(line_number: Int, text: Str) -> Text {

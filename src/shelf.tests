@@ -8,8 +8,7 @@ import server/scenarios {
 }
 import ./keyboard { ctrl_z, down_arrow, enter, left_arrow, right_arrow, up_arrow }
 import ./main as program
-import ./round { Move }
-import ./samples { gap_card, gap_card_with }
+import ./samples { gap_card, gap_card_with, quick_flight, slow_flight }
 import ./deck
 
 with scenarios
@@ -55,10 +54,6 @@ fn Sitting.cross(edit self, after_frames: Int = 0) -> Text {
 
 const flight_file = "gap.card.flight"
 const not_saved = "The flight couldn't be saved"
-
-const walk: List<Move> = [:steer(:head(:right))]
-const quick_flight = Flight { moves: [walk] }
-const slow_flight = Flight { moves: List.filled(10, List<Move>()) + [walk] }
 
 fn saved_flight() -> List<u8> {
   read_file_bytes(flight_file) else panic("no flight was saved")
@@ -213,6 +208,23 @@ test "a quicker win replaces a slower one" {
     expect rating_at_next_start() == "★★☆"
     _ = sitting.cross()
     expect sitting.choice(enter) == "7. The Gap ★★★" and rating_at_next_start() == "★★★"
+  })
+}
+
+test "I can race a flight from disk, and save the same bytes as without its ghost" {
+  (flight, frames) = each((quick_flight, 10), (slow_flight, 0))
+  is_ghost_on = each(false, true)
+  with_gap_card(() => {
+    write_file(flight_file, bytes.encode(flight))
+    var sitting = sit_down()
+    expect sitting.press(enter + if is_ghost_on { "g" } else { "" }).contains("G ghost")
+    if frames > 0 { _ = sitting.press(down_arrow, 100ms * frames) }
+    expect sitting.press(right_arrow, 1s).contains("◇▷") == is_ghost_on
+    expect sitting.press("", 3s).contains("Every seed is gathered.")
+    expect saved_flight() == bytes.encode(quick_flight)
+
+    var next = sit_down()
+    expect not next.press(enter + down_arrow, 1s).contains("◇")
   })
 }
 
