@@ -53,6 +53,19 @@ pub type App {
     :player(flight) => flight.is_record_of(@cards[@level_index].level.value, @game)
     :replay(flight) => @cards[@level_index].is_showing(flight.value, @game)
   }
+  // **The ghost has flown just as many frames as I have,** whether it's shown or not.
+  claim if @mode is not :choosing and @ghost is some(ghost) {
+    @pilot is :player(_) and ghost.is_at(@cards[@level_index].level.value, @game.scene.frame)
+  }
+  // **It flies the flight that the card had when my round began.**
+  claim if @mode is not :choosing and @pilot is :player(_) and @game.outcome() != :won {
+    identical(@ghost?.flight, @cards[@level_index].best?.flight)
+  }
+  claim every method except [start_round, go_on, watch, start_over] {
+    identical(@ghost?.flight, (old @ghost)?.flight)
+  }
+  // **Only its key shows or hides it.**
+  claim every method except [toggle_ghost] { @wants_ghost == old @wants_ghost }
   // **No card loses its flight,** except to a better one, and only a frame of my own can bring
   // that.
   claim every method except [advance] { identical(@cards, old @cards) }
@@ -61,6 +74,8 @@ pub type App {
   }
 
 pub fn App.new(own_cards: [Entry] = []) -> App {
+  claim not result.wants_ghost
+
   App {
     cards: deck.levels.map(level => Entry.new(level)) + own_cards,
     level_index: if own_cards.is_empty() { 0 } else { deck.levels.size },
@@ -95,7 +110,8 @@ pub fn App.start_round(edit self) {
   @game = @level().start()
   @mode = :ready
   @pilot = :player(Flight.new())
-  @ghost = @cards[@level_index].best.map(win => Ghost.new(win.flight, @level()))
+  entry = @cards[@level_index]
+  @ghost = entry.best.map(win => Ghost.new(win.flight, entry.level.value))
   @saving = :settled
 }
 
@@ -121,10 +137,29 @@ pub fn App.is_watching(self) -> Bool { @pilot is :replay(_) }
 pub fn App.has_ghost(self) -> Bool { @mode is not :choosing and @ghost is not none }
 
 pub fn App.toggle_ghost(edit self) {
+  // **It isn't a move,** and changes nothing but my choice.
+  claim identical(self, App { ..old self, wants_ghost: @wants_ghost })
+  claim (@wants_ghost != old @wants_ghost) == (@mode is not :choosing and @ghost is not none)
+
   if @has_ghost() { @wants_ghost = not @wants_ghost }
 }
 
 pub fn App.ghost_in_sight(self) -> Bird? {
+  // **It's just where its flight's bird was,** and shows unless it's hidden or its flight has
+  // ended.
+  claim if @mode is not :choosing and @wants_ghost and @ghost is some(ghost) {
+    match result {
+      some(flier) => ghost.flight.value.round_at(@level(), @game.scene.frame) is some(shown)
+        and shown.scene.frame == @game.scene.frame
+        and identical(flier, shown.flier)
+      none => any earlier in 0..@game.scene.frame {
+        ghost.flight.value.round_at(@level(), earlier) is some(end) and end.outcome() is not none
+      }
+    }
+  } else {
+    result is none
+  }
+
   if @has_ghost() and @wants_ghost { (try @ghost).flier() } else { none }
 }
 
@@ -260,4 +295,30 @@ pub fn App.finish_saving(edit self, failure: Text?) {
 pub fn App.stars(self) -> Stars {
   if @game.outcome() != :won { return 0 }
   stars_for_win(@game.twists, @level().twists)
+}
+
+// **The ghost makes no difference to my round, my stars or my flight.** Two games that differ only
+// in their ghosts still do after the same move, or after a frame. This is only here for its claim.
+pub fn ghost_is_harmless(take one: App, take other: App, move: Move?) -> ProofOnly<Bool> {
+  proved require is_same_but_for_ghost(one, other)
+  claim result
+
+  if move is some(made) {
+    one.make_move(made)
+    other.make_move(made)
+  } else {
+    one.advance()
+    other.advance()
+  }
+
+  proof_only(is_same_but_for_ghost(one, other))
+}
+
+spec fn is_same_but_for_ghost(one: App, other: App) -> Bool {
+  identical(one.game, other.game)
+    and identical(one.pilot, other.pilot)
+    and identical(one.cards, other.cards)
+    and one.level_index == other.level_index
+    and one.mode == other.mode
+    and one.saving == other.saving
 }

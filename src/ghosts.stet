@@ -5,7 +5,8 @@ import ./flights { Flight }
 import ./round { Level, Round }
 
 // `game` is none from the frame after the flight has won.
-pub type Ghost { flight: Frozen<Flight>, game: Round? }
+pub type Ghost { pub readonly flight: Frozen<Flight>, pub readonly game: Round? }
+  claim every method { identical(@flight, old @flight) }
 
 pub fn Ghost.new(flight: Frozen<Flight>, level: Level) -> Ghost {
   Ghost { flight, game: level.start() }
@@ -20,3 +21,14 @@ pub fn Ghost.advance(edit self) {
 }
 
 pub fn Ghost.flier(self) -> Bird? { @game?.flier }
+
+// It's just as a replay is after this many frames, or gone if the replay ended in an earlier one.
+pub spec fn Ghost.is_at(self, level: Level, frame: Int) -> Bool {
+  match @game {
+    some(game) =>
+      game.scene.frame == frame and identical(@flight.value.round_at(level, frame), game)
+    none => any earlier in 0..frame {
+      @flight.value.round_at(level, earlier) is some(end) and end.outcome() is not none
+    }
+  }
+}
