@@ -58,8 +58,9 @@ fn main() {
   terminal.add("w".bytes)
   wait_for(terminal, edit screen, "Watching")
 
-  // A quicker win is saved in place of the long one.
-  terminal.add("m\r\x1b[C".bytes)
+  // A quicker win leaves the ghost on the nest, and is saved in place of the long one.
+  terminal.add("m\rg\x1b[C".bytes)
+  wait_for(terminal, edit screen, "│◇▷")
   wait_for(terminal, edit screen, "★★★  Every seed is gathered.")
   terminal.add("q".bytes)
   while tasks.limit_waits(10s, () => terminal.next()) is not none {}
