@@ -25,6 +25,7 @@ It needs a UTF-8 terminal of at least 78 by 24, and can be played without colors
 | Z or - | Spins slower |
 | X or + | Spins faster |
 | P, R, M, Q | Pause, retry, menu, quit |
+| G | Shows or hides a ghost of the card's best flight, if it has one |
 | W, in the menu | Shows the chosen card's best flight, if it has one |
 
 On the first card, press X four times, wait for the twigs to join, and press → to walk across.
@@ -114,6 +115,12 @@ the card can be won as it's now drawn. If you edit it so that the flight loses, 
 W shows the flight. Moves do nothing while you watch, R starts it over, and Enter at the end goes back
 to the menu.
 
+To race the flight, press G in a round of your own. A pale, hollow ghost, `◇▷`, is then wherever W has
+the bird after as many frames as you've played, and it's gone once its flight has won. It takes none of
+your seeds, and it flies at its own spin, so it may cross your gaps and pass through your walls. It's
+off when the game starts, so that it can't give a friend's puzzle away, and your choice then lasts until
+you quit. After a better win, the next round races that one.
+
 ## What's proved
 **The scene**
 - A cell is solid exactly when one of the most recent pictures has ink there, counting as many as the
@@ -157,12 +164,22 @@ to the menu.
 - The program changes files only by giving the path of a card's flight to the library's `io.update`,
   which writes a hidden file beside it and renames that into place.
 
+**The ghost**
+- A round that you fly has a ghost of the flight that its card had when it began, if it had one. There's
+  none while you watch.
+- While it's turned on, the ghost that's given to the screen is that flight's bird after as many frames
+  as you've played, and there's none from the frame after the flight has ended.
+- It starts turned off, and only its key changes that, in a round that has a ghost. That key changes
+  nothing else, so it neither starts a round nor ends a pause.
+- Each move and each frame leaves the same round, recorded moves and best flights, and asks for the same
+  save, with the ghost or without it.
+
 ### Where the proofs stop
 - They take each picture as it's given, and end at the tile that's chosen for a cell, before its colors
   are rounded to those that the terminal has.
 - "Clear" means clear in the new frame. So a bird with nowhere else to go can swap places with a thin
   bar that lands on it.
-- They don't say which key is a move or a pause, that the terminal's size and its delays are read
+- They don't say which key is a move, a pause or the ghost's, that the terminal's size and its delays are read
   rightly, or that the timer keeps time.
 - They take a card as it was read from its file, and a flight's file as the save finds it.
 - They're about calls that return. Indexes and arithmetic that the compiler can't prove safe are
@@ -175,6 +192,8 @@ to the menu.
   so on all six cards: at every spin, along each walkthrough, and with generated keys and terminal
   sizes. Each notice is brought up on at least one card.
 - That with just 16 colors, solid tiles still show, and no other has the warning's colors.
+- That the ghost is drawn in its cell, gives way to the bird and the seeds, covers only half of a solid
+  tile, and shows against every tile with just 16 colors.
 - That each of the six can be won with string to spare, by a walkthrough that's tried with 24 timings and
   typed in once as keys, and that the same route doesn't win without changing the spin.
 - Which keys start, pause, retry and leave a round, against a plain model that also has stalls, Ctrl-Z,
@@ -189,10 +208,11 @@ to the menu.
 - The other keys, the gauges, and what the menu shows, including `draft` and the stars.
 
 ## Where things are
-In src/, `card`, `eye`, `bird`, `round`, `flights`, `entries` and `app` have the rules, each building
-on the one before. `card_file` reads a card, and `sketch` lays out its drawing. `deck` has the six, and
-`shelf` loads your own and saves their flights. `view` has the keys, and `tiles`, `play_screen` and
-`menu_screen` do the drawing. `drawings` notices a frozen terminal, and the keys that were typed at it.
+In src/, `card`, `eye`, `bird`, `round`, `flights`, `entries`, `ghosts` and `app` have the rules, each
+building on those before. `card_file` reads a card, and `sketch` lays out its drawing. `deck` has the
+six, and `shelf` loads your own and saves their flights. `view` has the keys, and `tiles`, `play_screen`
+and `menu_screen` do the drawing. `drawings` notices a frozen terminal, and the keys that were typed at
+it.
 
 The tests share `samples`, which has small cards, `keyboard`, which plays by keys, and `onlooker`,
 which reads the card back from the screen.
