@@ -135,7 +135,7 @@ you quit. After a better win, the next round races that one.
 
 **The bird and the seeds**
 - The bird is never inside anything solid. In each frame it goes on from where it was, by at most four
-  steps, each to a clear cell beside its own, unless a mishap sends it to the nest.
+  steps, each to a clear cell beside its own, unless it falls or is caged and goes back to the nest.
 - It only falls from the bottom row, and is only caged when its cell and all those beside it are solid.
 - A seed is gathered exactly when the bird is on it or beside it (not diagonally) while the seed's
   cell is clear, and it stays gathered. A round is won exactly when no seed is left.
@@ -146,8 +146,8 @@ you quit. After a better win, the next round races that one.
   that you watch starts at once, from the same place, and no move changes it or ends its pause.
 - Pausing, and going on with the pause key, leave the whole round as it was, with the bird's heading
   and flaps.
-- Each frame of play shortens the string by just what NOTES.md says, and a round that's over stays as
-  it ended.
+- A frame uses 8 twists of string, one more for each lingering picture, and 400 more if the bird falls
+  or is caged. A round that's over stays as it ended.
 - No frame is played in the menu, before the first move, during a pause, in a terminal smaller than
   78 by 24, or while the terminal hasn't taken the last drawing. Frames are only played on the beats
   of a timer that's set to a tenth of a second.
@@ -157,36 +157,40 @@ you quit. After a better win, the next round races that one.
   and the stars are those for the string that it leaves.
 - At every frame, the round that you fly is just what replaying its flight gives, whatever pauses you
   took. So is the round that you watch.
-- While the game runs, a card's flight is only replaced by one that leaves more string, and each win
-  leaves it with one that's at least as good. Watching changes no card's flight, and asks for no save.
-- A flight reads back from its bytes as it was. The bytes chosen for its file replace a winning flight
-  only with one that leaves more string.
-- The program changes files only by giving the path of a card's flight to the library's `io.update`,
-  which writes a hidden file beside it and renames that into place.
+- Until you quit, the game remembers each card's best win, and only one that leaves more string takes
+  its place. Watching changes no card's flight, and asks for no save.
+- A flight is the same after it's been put into a file's format and read back.
+- When a save compares your flight with the one on disk, it only chooses yours if that one loses or
+  leaves less string. It judges by the card that you played, and also by the card's file as it is now,
+  if that's still a valid card. So a flight that only wins some other drawing can be replaced.
+- The program writes no file except when it saves a flight, and then replaces the file whole. That it's
+  the right file, and never a card, is only tested.
 
 **The ghost**
 - A round that you fly has a ghost of the flight that its card had when it began, if it had one. There's
   none while you watch.
-- While it's turned on, the ghost that's given to the screen is that flight's bird after as many frames
-  as you've played, and there's none from the frame after the flight has ended.
-- It starts turned off, and only its key changes that, in a round that has a ghost. That key changes
-  nothing else, so it neither starts a round nor ends a pause.
-- Each move and each frame leaves the same round, recorded moves and best flights, and asks for the same
-  save, with the ghost or without it.
+- While it's turned on, the ghost is where that flight's bird was after as many frames as you've played.
+  It's gone from the frame after the flight ends.
+- It starts turned off. Only its key turns it on or off, and only in a round that has a ghost. That key
+  changes nothing else, so it neither starts a round nor ends a pause.
+- With the ghost or without it, a move or a frame has the same effect on your round, your flight and
+  what's to be saved.
 
 ### Where the proofs stop
-- They take each picture as it's given, and end at the tile that's chosen for a cell, before its colors
-  are rounded to those that the terminal has.
+- They don't say what's in each picture, or what reaches the screen. They end once a cell's tile or the
+  ghost's place is chosen, before it's drawn in the colors that the terminal has.
 - "Clear" means clear in the new frame. So a bird with nowhere else to go can swap places with a thin
   bar that lands on it.
-- They don't say which key is a move, a pause or the ghost's, that the terminal's size and its delays are read
-  rightly, or that the timer keeps time.
-- They take a card as it was read from its file, and a flight's file as the save finds it.
+- They don't say which key does what, that the terminal's size and its delays are read rightly, or that
+  the timer keeps time.
+- A drawing counts as taken once it's in the buffers on the way to the terminal. So a round can play on
+  behind a frozen screen for seconds, or for over a minute on a card where little moves.
+- They don't cover reading a card's file, or that a save really reaches the disk.
 - They're about calls that return. Indexes and arithmetic that the compiler can't prove safe are
   checked at run time. That nothing is drawn on a nest is checked as each card is laid out.
 
 ## What's only tested
-- What each picture shows, and how the bird flaps, falls and is pushed.
+- What each picture shows, and how the bird walks, flaps, falls and is pushed.
 - That the tiles reach the screen with nothing hiding them. Tests read every tile's glyphs and colors
   back from the whole play screen, frame by frame, and check what's solid and what's warned of. They do
   so on all six cards: at every spin, along each walkthrough, and with generated keys and terminal
