@@ -110,7 +110,8 @@ it as `mine.card.flight`, and only a win that leaves more string replaces them. 
 the screen says so, and the win counts until you quit. The six keep their flights until you quit, too.
 
 Give a friend both files. The game replays the flight as it starts, so the stars in the menu show that
-the card can be won as it's now drawn. If you edit it so that the flight loses, it's a draft again.
+the card can be won as it's now drawn. If you edit it so that the flight loses, it's a draft again,
+and your next win replaces that flight.
 
 W shows the flight. Moves do nothing while you watch, R starts it over, and Enter at the end goes back
 to the menu.

@@ -28,8 +28,8 @@ All of it was on the built program, in a pseudo-terminal where it needed one.
    bug. Should the save be refused then too?
 2. **Trying out an edit costs the old drawing's flight.** Win a card, move its seed so that the flight
    loses, win again, and undo the edit. The card is a draft, and the first flight is gone, even if it
-   was a friend's. The ticket for cards asked for a losing flight to stay only "until I win", but
-   README.md doesn't warn of it. Should the replaced flight be kept somewhere?
+   was a friend's. The ticket for cards asked for a losing flight to stay only "until I win", and
+   README.md now warns of it. Should the replaced flight be kept somewhere?
 3. **A frozen terminal can still cost a fall, or much of the string.** README.md names this gap, and the
    owner has accepted it, but perhaps not its size. With output left unread, about 17 KB was drawn
    before the game noticed. On The Passing Twig, → and then a freeze of five seconds came back paused,
