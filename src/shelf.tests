@@ -342,14 +342,78 @@ test "a save doesn't follow a link" {
   })
 }
 
+// The Gap with its seed on the other side of the nest. Neither drawing's flights win the other.
+const redrawn_card = gap_card_with(19, "o.@".pad_end(38, '.'))
+
 test "a win on the card as it was doesn't cost me the flight for the card as it is" {
   with_gap_card(() => {
     var earlier = sit_down()
-    write_file("gap.card", gap_card_with(19, "o.@".pad_end(38, '.')))
+    write_file("gap.card", redrawn_card)
     flight = bytes.encode(Flight { moves: [[:steer(:head(:left))]] })
     write_file(flight_file, flight)
     expect earlier.cross().contains("{not_saved}: the card's file has changed.")
     expect saved_flight() == flight and rating_at_next_start() == "★★★"
+  })
+}
+
+const no_card_notice = "{not_saved}: the card's file can't be read as a card."
+
+// What may be wrong with a card's file while it's being edited.
+type Upset = typo | renamed | emptied | folder | unreadable
+
+fn upset_card(upset: Upset) {
+  contents = read_file("gap.card") else panic("there's no card")
+  match upset {
+    :typo => write_file("gap.card", contents.replace("card\n.", "card\n"))
+    :renamed => main_host().run_function(() => io.rename("gap.card", "gap.old"))
+    :emptied => write_file("gap.card", "")
+    :folder => {
+      remove_file("gap.card")
+      write_file("gap.card/inside", "")
+    }
+    :unreadable => main_host().run_function(() => file_details.chmod("gap.card", 0o200))
+  }
+}
+
+fn put_card(contents: Str) {
+  main_host().run_function(() => io.remove_tree("gap.card"))
+  write_file("gap.card", contents)
+}
+
+test "a win while the card is half edited doesn't cost me the flight for its new drawing" {
+  upset = each(Upset.all)
+  with_gap_card(() => {
+    var first = sit_down()
+    put_card(redrawn_card)
+    var second = sit_down()
+    expect second.press(enter + left_arrow, 1s).contains("★★★  Every seed is gathered.")
+    flight = saved_flight()
+
+    upset_card(upset)
+    won = first.cross()
+    expect saved_flight() == flight
+    expect won.contains("★★★  Every seed is gathered.") and won.contains(no_card_notice)
+    expect first.choice(enter) == "7. The Gap ★★★"
+    expect not first.press("w", 3350ms).contains("Every seed is gathered.")
+    expect first.press("", 100ms).contains("★★★  Every seed is gathered.")
+
+    put_card(redrawn_card)
+    expect rating_at_next_start() == "★★★"
+  })
+}
+
+test "a win after a typo is mended saves the better flight that the typo held back" {
+  with_gap_card(() => {
+    write_file(flight_file, bytes.encode(slow_flight))
+    var sitting = sit_down()
+    upset_card(:typo)
+    expect sitting.cross().contains(no_card_notice) and saved_flight() == bytes.encode(slow_flight)
+
+    put_card(gap_card)
+    _ = sitting.press("r{down_arrow}", 1s)
+    won = sitting.press(right_arrow, 4s)
+    expect won.contains("★★☆  Every seed is gathered.") and not won.contains(not_saved)
+    expect saved_flight() == bytes.encode(quick_flight) and rating_at_next_start() == "★★★"
   })
 }
 
