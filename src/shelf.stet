@@ -101,13 +101,15 @@ fn to_level(contents: [u8]) -> Level? {
 // What a flight's file is to hold once `flight` has won `level`. `drawn` is the card as its file
 // has it now, which may have been edited since the game started.
 fn next_contents(contents: [u8], flight: Flight, level: Level, drawn: Level?) -> List<u8> {
-  // **A flight that wins, on either drawing, is only replaced by one that leaves more string.**
+  // **A flight is only replaced by one that's known to beat it,** on both drawings.
   claim if succeeds and result != contents and bytes.try_decode<Flight>(contents) is some(saved) {
-    flight.beats(saved, level) and if drawn is some(current) { flight.beats(saved, current) }
+    flight.beats(saved, level) and drawn is some(current) and flight.beats(saved, current)
   }
 
+  // **No better win is left unsaved without a refusal.**
   claim if succeeds {
-    result == contents or bytes.try_decode<Flight>(result) == flight
+    bytes.try_decode<Flight>(result) is some(kept)
+      and (kept == flight or (result == contents and not flight.beats(kept, level)))
   }
 
   if to_level(contents) is not none { fail Refusal.is_a_card }

@@ -417,6 +417,50 @@ test "a win after a typo is mended saves the better flight that the typo held ba
   })
 }
 
+type CardState = as_played | redrawn | upset(Upset)
+
+// A flight's file, with the string that it leaves on The Gap and on the new drawing, or 0 if it
+// loses there.
+data Rival { contents: List<u8>?, is_flight: Bool = true, on_gap: Int = 0, on_redrawn: Int = 0 }
+
+const rivals: List<Rival> = [
+  Rival { contents: none, is_flight: false },
+  Rival { contents: some([]), is_flight: false },
+  Rival { contents: copy bytes.encode(quick_flight)[..9], is_flight: false },
+  Rival { contents: bytes.encode(Flight { moves: [[:steer(:stop)]] }) },
+  Rival { contents: bytes.encode(Flight { moves: [[:steer(:head(:left))]] }), on_redrawn: 1264 },
+  Rival { contents: bytes.encode(slow_flight), on_gap: 508 },
+  Rival { contents: bytes.encode(Flight { moves: [[], [:steer(:head(:right))]] }), on_gap: 688 },
+]
+
+test "whatever the two files hold, a save costs no flight that may win, and says if mine is lost" {
+  (flight, twists) = each((quick_flight, 688), (slow_flight, 508))
+  rival = rivals[each(0..rivals.size)]
+  state = each(CardState.as_played, CardState.redrawn, CardState.upset(each(Upset.all)))
+  var entry = Entry.new(card_file.parse(gap_card))
+  entry.offer(flight)
+  with_gap_card(() => {
+    if rival.contents is some(contents) { write_file(flight_file, contents) }
+    match state {
+      :as_played => {}
+      :redrawn => put_card(redrawn_card)
+      :upset(upset) => upset_card(upset)
+    }
+
+    failure = main_host().run_function(() => save_flight(["gap.card"], 0, entry))
+    is_better = twists > rival.on_gap
+    is_needed = match state {
+      :as_played => false
+      :redrawn => rival.on_redrawn > 0
+      :upset(_) => rival.is_flight
+    }
+
+    expect saved_flight()
+      == if is_better and not is_needed { bytes.encode(flight) } else { rival.contents }
+    expect (failure is not none) == (is_better and is_needed)
+  })
+}
+
 // Sets the bird walking, so that it will win, and save its flight, within the next second.
 fn Sitting.approach_seed(edit self, after_frames: Int = 0) {
   _ = @press(enter)
