@@ -22,6 +22,8 @@ None.
 13. A card file is never written to, and an interrupted save leaves the old flight whole.
 14. The ghost is always just where its flight's bird was, after as many frames as I've played.
 15. With the ghost or without it, the same moves give me the same round, stars and saved flight.
+16. While a card's file can't be read as a card, no win replaces its flight on disk, and I'm told if that
+    leaves a better win unsaved.
 
 ## Other rules
 - There are ten frames a second, from each side of the card in turn. The scenes keep that pace at
@@ -69,6 +71,8 @@ None.
   flight that's on disk at that moment stays if it wins with at least as much string left, even if
   another copy of the game put it there, or it's for a later drawing of the card. The menu only
   learns of such a flight at the next start.
+- While a card's file can't be read as a card, even a flight that loses on the drawing that I played
+  stays. Each win then brings the notice if my best since the start is better, even if that win isn't.
 - A flight that can't be read counts as none, and isn't replaced. Nor is a link or a card that has
   the flight's name. The screen then says that the flight couldn't be saved.
 - Watching starts at once, and so does starting it over.

@@ -113,6 +113,10 @@ Give a friend both files. The game replays the flight as it starts, so the stars
 the card can be won as it's now drawn. If you edit it so that the flight loses, it's a draft again,
 and your next win replaces that flight.
 
+While a card's file is missing, can't be read or has a mistake, no win replaces its flight. If yours is
+better, the screen says that it couldn't be saved. Put the file right and win again to save it. If the
+card has no flight, or only a damaged one, yours is saved as usual.
+
 W shows the flight. Moves do nothing while you watch, R starts it over, and Enter at the end goes back
 to the menu.
 
@@ -162,8 +166,11 @@ you quit. After a better win, the next round races that one.
   its place. Watching changes no card's flight, and asks for no save.
 - A flight is the same after it's been put into a file's format and read back.
 - When a save compares your flight with the one on disk, it only chooses yours if that one loses or
-  leaves less string. It judges by the card that you played, and also by the card's file as it is now,
-  if that's still a valid card. So a flight that only wins some other drawing can be replaced.
+  leaves less string. It judges by the card that you played, and also by the card's file as it is now.
+  So a flight that only wins some other drawing can be replaced. If no card was read from that file, it
+  never chooses yours.
+- If it keeps the one on disk though yours is better on the card that you played, it reports a failure.
+  Reading the card's file for this, and showing the failure on the screen, are only tested.
 - The program writes no file except when it saves a flight, and then replaces the file whole. That it's
   the right file, and never a card, is only tested.
 

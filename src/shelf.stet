@@ -52,6 +52,7 @@ table Refusal | reason: Str {
   not_a_file  | "its name is taken by a folder or a link"
   is_a_card   | "its name is taken by a card"
   redrawn     | "the card's file has changed"
+  no_drawing  | "the card's file can't be read as a card"
 }
 
 // Saves the best flight of one of the cards. Returns the reason if it can't.
@@ -99,7 +100,8 @@ fn to_level(contents: [u8]) -> Level? {
 }
 
 // What a flight's file is to hold once `flight` has won `level`. `drawn` is the card as its file
-// has it now, which may have been edited since the game started.
+// has it now, which may have been edited since the game started. If that's none, there's no telling
+// what the saved flight wins.
 fn next_contents(contents: [u8], flight: Flight, level: Level, drawn: Level?) -> List<u8> {
   // **A flight is only replaced by one that's known to beat it,** on both drawings.
   claim if succeeds and result != contents and bytes.try_decode<Flight>(contents) is some(saved) {
@@ -115,7 +117,8 @@ fn next_contents(contents: [u8], flight: Flight, level: Level, drawn: Level?) ->
   if to_level(contents) is not none { fail Refusal.is_a_card }
   if bytes.try_decode<Flight>(contents) is some(saved) {
     if saved.is_as_good_as(flight, level) { return contents }
-    if drawn is some(current) and saved.is_as_good_as(flight, current) { fail Refusal.redrawn }
+    current = drawn else fail Refusal.no_drawing
+    if saved.is_as_good_as(flight, current) { fail Refusal.redrawn }
   }
 
   bytes.encode(flight)

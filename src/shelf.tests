@@ -417,6 +417,18 @@ test "a win after a typo is mended saves the better flight that the typo held ba
   })
 }
 
+test "a typo brings no notice if there's no flight to lose, or one that's as good" {
+  before: List<u8>? = each(none, some([]), bytes.encode(quick_flight))
+  with_gap_card(() => {
+    if before is some(contents) { write_file(flight_file, contents) }
+    var sitting = sit_down()
+    upset_card(:typo)
+    won = sitting.cross()
+    expect won.contains("★★★  Every seed is gathered.") and not won.contains(not_saved)
+    expect saved_flight() == bytes.encode(quick_flight)
+  })
+}
+
 type CardState = as_played | redrawn | upset(Upset)
 
 // A flight's file, with the string that it leaves on The Gap and on the new drawing, or 0 if it
