@@ -249,6 +249,21 @@ test "a win is still shown after Ctrl-Z, and Enter opens the next card" {
   expect not shown.any(screen => screen.contains("Paused"))
 }
 
+test "an arrow whose first byte comes early pauses the round, and a whole one goes on" {
+  gap = each(60ms, 200ms)
+  keys: List<(Duration, Text)> = [
+    (1s, enter),
+    (1050ms, down_arrow),
+    (1320ms, escape),
+    (1320ms + gap, "[C"),
+    (2s, escape),
+    (2s + gap, "[C"),
+    (3050ms, right_arrow),
+  ]
+
+  expect play(keys, end: 3450ms) == screens_for([(down_arrow, 3), ("p", 0), (right_arrow, 4)])
+}
+
 // The round's second frame is the first to need a drawing, and it falls due at 1.2 seconds.
 test "a round is paused once a drawing has waited a second, and P goes on with the next frame" {
   sim.set_max_delay(0ms)  // Otherwise each fake takes 2 ms, which blurs the full second.

@@ -1,6 +1,6 @@
 import ./card_file
 import ./entries { Entry }
-import ./keyboard { at_card, at_menu, down_arrow, enter, every_key, right_arrow, up_arrow }
+import ./keyboard { at_card, at_menu, down_arrow, enter, escape, every_key, right_arrow, up_arrow }
 import ./samples
 
 test "the toy waits for the first move" {
@@ -148,10 +148,26 @@ test "no keys, even in a burst, keep the game from being drawn" (bursts: List<(u
   }
 }
 
-// The Gap has been won by walking right, and the player is back in the menu.
-fn after_crossing() -> keyboard.Player {
+fn with_gap_chosen() -> keyboard.Player {
   var player = at_menu()
   player.state = App.new([Entry.new(card_file.parse(samples.gap_card))])
+  player
+}
+
+test "Escape pauses a round that I'm flying, and opens the menu once it's over" {
+  var player = with_gap_chosen()
+  _ = player.press(enter + right_arrow, 10)
+  paused = player.press(escape)
+  expect paused.contains("Paused. Press P to go on.") and player.state.game.flier.cell().x + 1 == 8
+  expect player.press(escape, 5) == paused
+  expect player.press("p", 24).contains("Every seed is gathered.")
+  expect (player.state.game.scene.frame, player.state.game.twists) == (34, 688)
+  expect player.press(escape).contains("Enter play")
+}
+
+// The Gap has been won by walking right, and the player is back in the menu.
+fn after_crossing() -> keyboard.Player {
+  var player = with_gap_chosen()
   _ = player.press(enter + right_arrow, 34)
   expect player.press(enter).contains("7. The Gap               ★★★")
   player
