@@ -40,6 +40,9 @@ pub type App {
   claim every method except [make_move, watch, start_over] {
     if is_under_way(@mode) { is_under_way(old @mode) }
   }
+  claim every method except [open_menu, start_round, go_on, start_over] {
+    if is_under_way(old @mode) { is_under_way(@mode) }
+  }
   // **Only a move or the pause key sets the toy going,** unless it's to show a flight.
   claim every method except [make_move, toggle_pause, watch, start_over] {
     if @mode is :playing { old @mode is :playing }
@@ -132,6 +135,11 @@ pub fn App.watch(edit self) {
 }
 
 pub fn App.is_watching(self) -> Bool { @pilot is :replay(_) }
+
+// Whether I've begun to fly a round, and it isn't over. It may be paused.
+pub fn App.is_in_mid_flight(self) -> Bool {
+  @mode is :playing | :paused(true) and not @is_watching() and @game.outcome() is none
+}
 
 // Whether there's a round in sight with a flight to race, even if its ghost is hidden or has gone.
 pub fn App.has_ghost(self) -> Bool { @mode is not :choosing and @ghost is not none }

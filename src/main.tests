@@ -264,6 +264,38 @@ test "an arrow whose first byte comes early pauses the round, and a whole one go
   expect play(keys, end: 3450ms) == screens_for([(down_arrow, 3), ("p", 0), (right_arrow, 4)])
 }
 
+// Escape, and the arrows in both of the forms that terminals send.
+const escape_and_arrows: List<Text> =
+  [escape] + ["[A", "[B", "[C", "[D", "OA", "OB", "OC", "OD"].map(rest => escape + rest)
+
+// The parser waits 50 ms for what may follow an Escape, and a second for the rest of a sequence.
+const byte_gaps: List<Duration> = [0ms, 30ms, 49ms, 50ms, 51ms, 60ms, 200ms, 1100ms]
+
+// A key, and the gap before each of its bytes.
+data Stutter { key: u8, gaps: [u8; 3] }
+
+test "neither Escape nor an arrow abandons my round, however their bytes are spaced" (
+  stutters: List<Stutter>,
+) {
+  var keys = copy first_keys, time = 2500ms
+  for stutter in stutters.first_items(6) {
+    for at, byte in escape_and_arrows[stutter.key % escape_and_arrows.size].bytes {
+      time += byte_gaps[stutter.gaps[at] % byte_gaps.size]
+      keys.push((time, "{Char(byte)}"))
+    }
+  }
+
+  seconds_left = play(keys, end: time + 2s).map(screen => {
+    screen.lines()[21].words().last()?.trim_suffix("s").to_int() else panic("there's no gauge")
+  })
+
+  // It never went back to the menu, or began again with all of its string.
+  screens = screens_shown()
+  opening = screens.find_where(screen => screen.contains("Flaps")) else panic("there's no round")
+  expect screens[opening..].all(screen => screen.contains("Flaps"))
+  expect seconds_left.reversed().is_sorted() and seconds_left[seconds_left.size - 1] < 120
+}
+
 // The round's second frame is the first to need a drawing, and it falls due at 1.2 seconds.
 test "a round is paused once a drawing has waited a second, and P goes on with the next frame" {
   sim.set_max_delay(0ms)  // Otherwise each fake takes 2 ms, which blurs the full second.

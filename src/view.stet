@@ -20,6 +20,17 @@ pub fn show(edit state: App, columns: Int, rows: Int, lag: Lag) {
   // **After a long freeze, the round is stopped before the next beat can move it.**
   claim before App.advance(game) { ui.has_changed returned false or game.mode is not :playing }
 
+  // **Only M or R abandons a round that I'm flying.** These are App's three ways to leave one.
+  claim before App.open_menu(game) {
+    not game.is_in_mid_flight() or is_letter_pressed('m') returned true
+  }
+
+  claim before App.start_round(game) {
+    not game.is_in_mid_flight() or is_letter_pressed('r') returned true
+  }
+
+  claim before App.watch(game) { not game.is_in_mid_flight() }
+
   if is_letter_pressed('q') { ui.quit() }
 
   // This comes before the beat and the moves, so that none gets in between a freeze and its pause.
