@@ -24,6 +24,8 @@ None.
 15. With the ghost or without it, the same moves give me the same round, stars and saved flight.
 16. While a card's file can't be read as a card, no win replaces its flight on disk, and I'm told if that
     leaves a better win unsaved.
+17. Neither Escape nor an arrow, however its bytes are spaced, ever abandons a round that I've begun to
+    fly and that isn't over.
 
 ## Other rules
 - There are ten frames a second, from each side of the card in turn. The scenes keep that pace at
@@ -57,7 +59,7 @@ None.
 - Every card is open from the start. The six keep their best flights, and so their stars, until the
   program ends.
 - One of the six never says `draft`. It shows ☆☆☆ until it's won.
-- Escape also opens the menu, which abandons the round.
+- Opening the menu abandons the round.
 - Enter after a win opens the next card, but after the sixth or the last of mine, it opens the menu.
 - A card file gives each of `name`, `hint`, `spin` and `string` once at most. Its numbers are plain
   digits, and may have extra spaces around them. A `*` on the card needs a stream with that mark.

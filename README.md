@@ -25,10 +25,14 @@ It needs a UTF-8 terminal of at least 78 by 24, and can be played without colors
 | Z or - | Spins slower |
 | X or + | Spins faster |
 | P, R, M, Q | Pause, retry, menu, quit |
+| Escape | Pauses a round that you fly, from your first move until it's over, and leaves it paused if it is. Otherwise it opens the menu |
 | G | Shows or hides a ghost of the card's best flight, if it has one |
 | W, in the menu | Shows the chosen card's best flight, if it has one |
 
 On the first card, press X four times, wait for the twigs to join, and press → to walk across.
+
+Over a jittery connection, an arrow's bytes may arrive apart. A split arrow may pause the round instead
+of steering, or do nothing, so press it again.
 
 A round that's under way comes back paused after Ctrl-Z, or after the terminal has been frozen for a
 second, and P or any move goes on with it. What you type during such a freeze is dropped, except for
@@ -151,6 +155,8 @@ you quit. After a better win, the next round races that one.
   that you watch starts at once, from the same place, and no move changes it or ends its pause.
 - Pausing, and going on with the pause key, leave the whole round as it was, with the bird's heading
   and flaps.
+- From your first move until the round is over, only M takes you to the menu, and only R begins again.
+  That Escape and the pieces of an arrow are never read as those letters is only tested.
 - A frame uses 8 twists of string, one more for each lingering picture, and 400 more if the bird falls
   or is caged. A round that's over stays as it ended.
 - No frame is played in the menu, before the first move, during a pause, in a terminal smaller than
@@ -189,8 +195,8 @@ you quit. After a better win, the next round races that one.
   ghost's place is chosen, before it's drawn in the colors that the terminal has.
 - "Clear" means clear in the new frame. So a bird with nowhere else to go can swap places with a thin
   bar that lands on it.
-- They don't say which key does what, that the terminal's size and its delays are read rightly, or that
-  the timer keeps time.
+- Apart from M and R, they don't say which key does what. Nor do they say that the terminal's size and
+  its delays are read rightly, or that the timer keeps time.
 - A drawing counts as taken once it's in the buffers on the way to the terminal. So a round can play on
   behind a frozen screen for seconds, or for over a minute on a card where little moves.
 - They don't cover reading a card's file, or that a save really reaches the disk.
@@ -210,6 +216,8 @@ you quit. After a better win, the next round races that one.
   typed in once as keys, and that the same route doesn't win without changing the spin.
 - Which keys start, pause, retry and leave a round, against a plain model that also has stalls, Ctrl-Z,
   long freezes and a terminal that shrinks.
+- That Escape pauses, and that neither it nor an arrow abandons a round, with generated gaps between
+  their bytes.
 - That a terminal which freezes is still shown every frame, in turn.
 - That Ctrl-Z and a long freeze are noticed and pause the round, that a shorter freeze doesn't, and that
   the keys from a long one are dropped.

@@ -268,6 +268,18 @@ test "an arrow whose first byte comes early pauses the round, and a whole one go
 const escape_and_arrows: List<Text> =
   [escape] + ["[A", "[B", "[C", "[D", "OA", "OB", "OC", "OD"].map(rest => escape + rest)
 
+test "an arrow that's split in two pauses the round or does nothing" {
+  arrow = escape_and_arrows[each(1..escape_and_arrows.size)]
+  split = each(1, 2)
+  keys = first_keys + [(1320ms, copy arrow[..split]), (1520ms, copy arrow[split..])]
+  expect play(keys, end: 2050ms)
+    == if split == 1 {
+      screens_for([(down_arrow, 3), ("p", 0)])
+    } else {
+      screens_for([(down_arrow, 10)])
+    }
+}
+
 // The parser waits 50 ms for what may follow an Escape, and a second for the rest of a sequence.
 const byte_gaps: List<Duration> = [0ms, 30ms, 49ms, 50ms, 51ms, 60ms, 200ms, 1100ms]
 

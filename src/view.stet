@@ -79,7 +79,13 @@ fn play(edit state: App, is_behind: Bool) {
   if is_letter_pressed('p') { state.toggle_pause() }
   if is_letter_pressed('g') { state.toggle_ghost() }
   if is_letter_pressed('r') { state.start_over() }
-  if is_letter_pressed('m') or ui.is_pressed(:escape) { state.open_menu() }
+  if is_letter_pressed('m') { state.open_menu() }
+
+  // An arrow begins with the same byte, and is read as Escape if the rest of it is late.
+  if ui.is_pressed(:escape) {
+    if state.is_in_mid_flight() { state.pause() } else { state.open_menu() }
+  }
+
   if ui.is_pressed(:enter) { state.go_on() }
   centered((edit screen) => play_screen.draw(edit screen, state))
 }

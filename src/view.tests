@@ -119,7 +119,7 @@ test "the first card can be won from the keyboard, which earns stars and leads t
 
 test "a key's other forms do the same as the one that's named on the screen" {
   (named, other) =
-    each((" ", up_arrow), ("z", "Z"), ("z", "-"), ("p", "P"), ("r", "R"), ("m", "M"), ("m", "\x1b"))
+    each((" ", up_arrow), ("z", "Z"), ("z", "-"), ("p", "P"), ("r", "R"), ("m", "M"), ("p", escape))
 
   screens = [named, other, ""].map(keys => {
     var player = at_card(0)
@@ -173,6 +173,20 @@ fn after_crossing() -> keyboard.Player {
   player
 }
 
+test "Escape opens the menu before my first move, after the end, and while watching" {
+  (keys, frames) = each((enter, 5), (enter + right_arrow, 34), (enter + down_arrow, 73), ("w", 5))
+  var player = after_crossing()
+  _ = player.press(keys, frames)
+  expect not player.press(each("", "p")).contains("Enter play")
+  expect player.press(escape).contains("Enter play")
+}
+
+test "M opens the menu from a round that Escape paused" {
+  var player = at_card(0)
+  expect player.press(down_arrow + escape).contains("Paused")
+  expect player.press("m").contains("Enter play")
+}
+
 test "W does nothing without a flight" {
   var player = after_crossing()
   expect player.press(up_arrow) == player.press("w") and player.state.mode is :choosing
@@ -220,6 +234,7 @@ type Event =
   | pause_key
   | retry
   | menu_key
+  | escape_key
   | enter_key
   | beat
   | stall
@@ -251,7 +266,8 @@ fn Model.follow(edit self, event: Event) {
     :move => (@has_moved, @is_paused) = (true, false)
     :pause_key => @is_paused = not @is_paused
     :retry => self = Model {}
-    :menu_key => @is_in_menu = true
+    :escape_key if @has_moved => @is_paused = true
+    :menu_key | :escape_key => @is_in_menu = true
     :enter_key | :beat | :stall | :suspend | :long_freeze => {}
   }
 }
@@ -262,6 +278,7 @@ fn undergo(edit player: keyboard.Player, event: Event) {
     :pause_key => player.session.send_keys("p")
     :retry => player.session.send_keys("r")
     :menu_key => player.session.send_keys("m")
+    :escape_key => player.session.send_keys(escape)
     :enter_key => player.session.send_keys(enter)
     :beat => player.session.advance(100ms)
     :stall => player.session.advance(1m)
@@ -281,6 +298,7 @@ fn check_against_model(events: [Event]) {
     expect player.state.game.scene.frame == model.frames
     expect screen.contains("Paused")
       == (model.is_paused and not model.is_in_menu and not model.is_too_small)
+    expect screen.contains("Enter play") == (model.is_in_menu and not model.is_too_small)
     if not model.is_in_menu {
       level = player.state.level()
       expect player.state.game.twists == level.twists - model.frames * (8 + level.spin)
