@@ -41,9 +41,10 @@ None.
   itself unless one drawing has waited a full second. Shorter freezes don't add up.
 - After Ctrl-Z or such a long freeze, a round that was under way is in the ordinary pause, and the bird
   keeps its heading and its flaps. Any other screen comes back as it was.
-- The keys that are typed while a drawing waits out a long freeze are dropped, except for Q, Ctrl-C and
-  Ctrl-Z, which act once the terminal takes output again. That includes the keys from its first
-  second, and those that are typed at the menu.
+- The keys that are typed while a drawing waits out a long freeze are dropped, including those from its
+  first second, and those that are typed at the menu. But the first Q, Ctrl-C or Ctrl-Z among them acts
+  once the terminal takes output again. Only the first does, since what follows Ctrl-Z may be meant for
+  the shell.
 - The rim stops the bird at the top and sides. The bottom is open.
 - A flap lifts the bird two cells. On foot, it hops up a step of one cell by itself.
 - Solid things block the bird, carry its weight and push it, which costs nothing.

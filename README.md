@@ -36,9 +36,12 @@ of steering, or do nothing, so press it again.
 
 A round that's under way comes back paused after Ctrl-Z, or after the terminal has been frozen for a
 second, and P or any move goes on with it. What you type during such a freeze is dropped, except for
-Q, Ctrl-C and Ctrl-Z. The game only learns of a freeze once it has something to draw and the buffers on
+a Q, Ctrl-C or Ctrl-Z. The game only learns of a freeze once it has something to draw and the buffers on
 the way to the terminal are full, so it plays on and takes keys until then. Keys that a stalled
 connection delivers after its output has resumed count as new ones.
+
+A connection that can't carry what the game draws may pause the round too. The sixth card sends about
+33 KB a second.
 
 ## Drawing a card
 Print one of the six to start from, change it in any editor, and play it. You can name up to 50 files,
@@ -115,7 +118,7 @@ the screen says so, and the win counts until you quit. The six keep their flight
 
 Give a friend both files. The game replays the flight as it starts, so the stars in the menu show that
 the card can be won as it's now drawn. If you edit it so that the flight loses, it's a draft again,
-and your next win replaces that flight.
+and your next win replaces that flight. So copy both files before you try an edit.
 
 While a card's file is missing, can't be read or has a mistake, no win replaces its flight. If yours is
 better, the screen says that it couldn't be saved. Put the file right and win again to save it. If the

@@ -1,4 +1,5 @@
 # Reviews
+The owner has since answered all five questions below. README.md and NOTES.md say what holds now.
 
 ## 2027-01-09, at c14572f
 **No bug was found.** Three things below are for the owner to decide.

@@ -408,3 +408,20 @@ test "Ctrl-Z during a long freeze still suspends the program, which comes back p
   // It left the full screen for the shell, and again at the end.
   expect Stdout.out.utf8_lossy().count("\x1b[?1049l") == 2
 }
+
+test "of Q, Ctrl-C and Ctrl-Z in a long freeze, only the first acts" {
+  first = each("q", "\x03", ctrl_z)
+  keys = first_keys + [(3400ms, first), (3700ms, each("q", "\x03", ctrl_z))]
+  run_as_written()
+  for (time, typed) in keys { Stdin.after(time, typed) }
+  Signals.after(9s, :term)
+  status = run_with_freezes([Freeze { start: 1150ms, end: 4150ms }])
+  if first == ctrl_z {
+    screens = screens_shown().filter(screen => screen.contains("Flaps"))
+    expect Signals.exit_signal == :term and screens[screens.size - 1].contains(pause_notice)
+  } else {
+    expect Signals.exit_signal is none and status == if first == "q" { 0 } else { 130 }
+  }
+
+  expect Stdout.out.utf8_lossy().count("\x1b[?1049l") == if first == ctrl_z { 2 } else { 1 }
+}
