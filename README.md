@@ -159,7 +159,8 @@ you quit. After a better win, the next round races that one.
 - Pausing, and going on with the pause key, leave the whole round as it was, with the bird's heading
   and flaps.
 - From your first move until the round is over, only M takes you to the menu, and only R begins again.
-  That Escape and the pieces of an arrow are never read as those letters is only tested.
+  Telling that stretch of a round from the rest is only tested, and so is that Escape and the pieces of
+  an arrow are never read as those letters.
 - A frame uses 8 twists of string, one more for each lingering picture, and 400 more if the bird falls
   or is caged. A round that's over stays as it ended.
 - No frame is played in the menu, before the first move, during a pause, in a terminal smaller than
@@ -178,8 +179,9 @@ you quit. After a better win, the next round races that one.
   leaves less string. It judges by the card that you played, and also by the card's file as it is now.
   So a flight that only wins some other drawing can be replaced. If no card was read from that file, it
   never chooses yours.
-- If it keeps the one on disk though yours is better on the card that you played, it reports a failure.
-  Reading the card's file for this, and showing the failure on the screen, are only tested.
+- If that comparison keeps a flight that yours beats on the card that you played, it reports a failure.
+  Reading the files for it, skipping it when there's nothing to write, and bringing its failure to the
+  screen are only tested.
 - The program writes no file except when it saves a flight, and then replaces the file whole. That it's
   the right file, and never a card, is only tested.
 
