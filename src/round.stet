@@ -118,7 +118,7 @@ pub fn Round.advance(edit self) {
   // **The string only unwinds,** so every round ends, and then it stays as it ended.
   claim if (old self).outcome() is none { @twists < old @twists } else { identical(self, old self) }
 
-  // A frame costs just what NOTES.md says, so no slip can end a round early.
+  // A frame costs just what README.md says, so no slip can end a round early.
   claim if (old self).outcome() is none {
     @twists == max(old @twists - 8 - @scene.spin() - if @mishap_now() is none { 0 } else { 400 }, 0)
   }

@@ -243,7 +243,7 @@ type Event =
   | shrink
   | grow
 
-// When the toy turns, as NOTES.md has it.
+// When the toy turns, as README.md and NOTES.md have it.
 data Model {
   is_in_menu: Bool = false,
   has_moved: Bool = false,
