@@ -1,8 +1,5 @@
-import ./card_file
 import ./grid { Cell }
-import ./samples { gap_card }
-
-fn at_gap() -> App { App.new([Entry.new(card_file.parse(gap_card))]) }
+import ./samples { gap_game, watched_path }
 
 // Plays a round of The Gap, standing still for this many frames and then walking right.
 fn cross(edit state: App, after_frames: Int = 0) {
@@ -16,7 +13,7 @@ fn cross(edit state: App, after_frames: Int = 0) {
 fn all_stars(state: App) -> List<Stars> { state.cards.map(entry => entry.stars()) }
 
 test "a worse win doesn't replace a better one, and nor does an equal one or a loss" {
-  var state = at_gap()
+  var state = gap_game()
   cross(edit state)
   expect (state.game.scene.frame, state.game.twists) == (34, 688)
   best = copy state.cards[6].best
@@ -27,7 +24,7 @@ test "a worse win doesn't replace a better one, and nor does an equal one or a l
 }
 
 test "a better win replaces a worse one" {
-  var state = at_gap()
+  var state = gap_game()
   cross(edit state, 10)
   expect state.cards[6].best?.twists == 508 and all_stars(state) == [0, 0, 0, 0, 0, 0, 2]
   cross(edit state)
@@ -35,8 +32,8 @@ test "a better win replaces a worse one" {
 }
 
 test "winning the sixth card or my last leads back to the menu" {
-  var state = each(App.new(), at_gap())
-  state.cards[5] = at_gap().cards[6]
+  var state = each(App.new(), gap_game())
+  state.cards[5] = gap_game().cards[6]
   state.level_index = each(5..state.cards.size)
   index = copy state.level_index
   cross(edit state)
@@ -52,7 +49,7 @@ test "a flight replays frame for frame, whatever pauses were taken" (
   choice: u8,
   events: List<Event>,
 ) {
-  var state = at_gap(), flown = List<Round>()
+  var state = gap_game(), flown = List<Round>()
   state.choose(Int(choice))
   state.start_round()
   for event in events {
@@ -75,25 +72,13 @@ test "a flight replays frame for frame, whatever pauses were taken" (
   }
 }
 
-// Where W has the bird after each number of frames, up to its win.
-fn watched_path(take state: App) -> List<Cell> {
-  state.watch()
-  var path: List<Cell> = [state.game.flier.cell()]
-  while state.game.outcome() is none {
-    state.advance()
-    path.push(state.game.flier.cell())
-  }
-
-  path
-}
-
 type RaceEvent = play(Event) | walk_right | long_wait | ghost_key | retry
 
 test "the ghost is where W has the bird, and my round goes as it does without one" (
   head_start: Small,
   events: List<RaceEvent>,
 ) {
-  var racing = at_gap(), alone = at_gap(), is_on = false
+  var racing = gap_game(), alone = gap_game(), is_on = false
   cross(edit racing, 2 * head_start)
   cross(edit alone, 2 * head_start)
   var path = List<Cell>()
@@ -123,7 +108,7 @@ fn undergo(edit state: App, event: RaceEvent) {
 }
 
 test "the ghost can't be turned on from the menu" {
-  var state = at_gap()
+  var state = gap_game()
   cross(edit state)
   state.start_round()
   state.open_menu()

@@ -1,17 +1,6 @@
 // Races on The Gap, played by keys and read from the screen. Columns count from 1.
-import ./app { App }
-import ./card_file
-import ./entries { Entry }
-import ./keyboard { Player, down_arrow, enter, right_arrow }
-import ./samples { gap_card, quick_flight, slow_flight }
-
-fn at_gap(best: Flight?) -> Player {
-  var entry = Entry.new(card_file.parse(gap_card)), player = keyboard.at_menu()
-  if best is some(flight) { entry.offer(flight) }
-  player.state = App.new([entry])
-  _ = player.press(enter)
-  player
-}
+import ./keyboard { down_arrow, enter, in_round, right_arrow }
+import ./samples { gap_game, quick_flight, slow_flight }
 
 // The column of the tile in row 13 that has this glyph, which is nowhere else on the screen.
 fn column_of(glyph: Char, screen: Str) -> Int? {
@@ -29,7 +18,7 @@ fn bird_and_ghost(screen: Str) -> (Int?, Int?) { (column_of('►', screen), ghos
 const key_hint = "G ghost"
 
 test "the ghost is off until G, and then flies ahead of a slower round, which it doesn't change" {
-  var player = at_gap(quick_flight)
+  var player = in_round(gap_game(quick_flight))
   for frame in 0..44 {
     expect ghost(player.press(if frame < 10 { down_arrow } else { right_arrow }, 1)) is none
   }
@@ -49,7 +38,7 @@ test "the ghost is off until G, and then flies ahead of a slower round, which it
 }
 
 test "G shows and hides the ghost in a pause, and doesn't end it" {
-  var player = at_gap(quick_flight)
+  var player = in_round(gap_game(quick_flight))
   _ = player.press(down_arrow, 10)
   if each(false, true) { player.suspend() } else { _ = player.press("p") }
   hidden = player.screen()
@@ -60,7 +49,7 @@ test "G shows and hides the ghost in a pause, and doesn't end it" {
 }
 
 test "a ghost that I beat stays where it was, and the next round races my new flight" {
-  var player = at_gap(slow_flight)
+  var player = in_round(gap_game(slow_flight))
   expect bird_and_ghost(player.press("g{right_arrow}", 10)) == (8, 3)
   won = player.press("", 24)
   expect won.contains("★★★  Every seed is gathered.") and player.state.game.twists == 688
@@ -70,14 +59,14 @@ test "a ghost that I beat stays where it was, and the next round races my new fl
 }
 
 test "the ghost keeps its own spin, and flies on when I fall" {
-  var player = at_gap(quick_flight)
+  var player = in_round(gap_game(quick_flight))
   fallen = player.press("gzzzz{right_arrow}", 16)
   expect bird_and_ghost(fallen) == (3, 11) and fallen.contains("You fell off the card")
   expect ghost(player.press("", 18)) == 20
 }
 
 test "G does nothing, and isn't named, in a round that began without a flight" {
-  var player = at_gap(none)
+  var player = in_round(gap_game())
   expect not player.press("g").contains(key_hint)
   won = player.press(right_arrow, 34)
   expect won.contains("Every seed is gathered.") and not won.contains(key_hint)
@@ -88,7 +77,7 @@ test "G does nothing, and isn't named, in a round that began without a flight" {
 }
 
 test "there's no ghost while watching, and G does nothing there or in the menu" {
-  var player = at_gap(quick_flight)
+  var player = in_round(gap_game(quick_flight))
   _ = player.press(each("gmw", "gmgw"))
   watched = player.press("", 10)
   expect bird_and_ghost(watched) == (8, none) and not watched.contains(key_hint)
@@ -97,7 +86,7 @@ test "there's no ghost while watching, and G does nothing there or in the menu" 
 }
 
 test "my choice lasts from one card to another" {
-  var player = at_gap(quick_flight)
+  var player = in_round(gap_game(quick_flight))
   _ = player.press("gm{down_arrow}{enter}")
   for (keys, frames) in keyboard.first_card_win { expect ghost(player.press(keys, frames)) is none }
 
@@ -106,7 +95,7 @@ test "my choice lasts from one card to another" {
 }
 
 test "G still works once the ghost has gone, and the whole line of keys fits" {
-  var player = at_gap(quick_flight)
+  var player = in_round(gap_game(quick_flight))
   player.resize((78, 24))
   expect player.press(down_arrow, 40).lines()[23]
     == "←→ go  ↓ stop  Space flap  Z/X spin  G ghost  P pause  R retry  M menu  Q quit"
@@ -116,7 +105,7 @@ test "G still works once the ghost has gone, and the whole line of keys fits" {
 test "the ghost stops when my string runs out" {
   var late = Flight.new()
   late.record(30, :steer(:head(:right)))
-  var player = at_gap(late)
+  var player = in_round(gap_game(late))
   _ = player.press("gzzzz{right_arrow}", 16)
   unwound = player.press(right_arrow, 60)
   expect unwound.contains("The string has unwound")
@@ -124,7 +113,7 @@ test "the ghost stops when my string runs out" {
 }
 
 test "G does nothing in a terminal that's too small, or from a long freeze" {
-  var player = at_gap(quick_flight)
+  var player = in_round(gap_game(quick_flight))
   _ = player.press(down_arrow, 10)
   if each(false, true) { player.resize((77, 24)) } else { player.lag.has_stale_keys = true }
   _ = player.press("g")

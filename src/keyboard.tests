@@ -52,13 +52,20 @@ pub data Player {
   lag: Lag = Lag {},
 }
 
-pub fn at_menu() -> Player {
-  Player { state: App.new(), session: ui.Session.new((80, 24)) }
+pub fn at_menu(take state: App = App.new()) -> Player {
+  Player { state, session: ui.Session.new((80, 24)) }
 }
 
 pub fn at_card(index: Size) -> Player {
   var player = at_menu()
   _ = player.press(down_arrow.repeat(index) + enter)
+  player
+}
+
+// Opens the card that's chosen in this game's menu.
+pub fn in_round(take state: App) -> Player {
+  var player = at_menu(state)
+  _ = player.press(enter)
   player
 }
 

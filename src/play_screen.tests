@@ -1,12 +1,9 @@
 // An Onlooker checks the whole card at every frame, so these tests only have to bring up each thing
 // that might get in its way.
-import ./card_file
 import ./deck
-import ./entries { Entry }
-import ./grid { Cell }
 import ./keyboard { down_arrow, left_arrow, right_arrow, up_arrow }
 import ./onlooker { Onlooker, watch_card }
-import ./samples
+import ./samples { gap_game, watched_path }
 
 test "every card is in full sight at every spin, and nothing on it vanishes unwarned" {
   index = each(0..deck.levels.size)
@@ -42,10 +39,7 @@ test "the card is in full sight when a rising twig, smeared into a pillar, has c
 }
 
 test "the card is in full sight when a save has failed, and while its flight is watched" {
-  var player = keyboard.at_menu()
-  player.state = App.new([Entry.new(card_file.parse(samples.gap_card))])
-  _ = player.press(keyboard.enter)
-  var flier = Onlooker { player }
+  var flier = Onlooker { player: keyboard.in_round(gap_game()) }
   _ = flier.press(right_arrow, 34)
   flier.player.state.finish_saving("the disk is full")
   expect flier.press("").contains("The flight couldn't be saved: the disk is full.")
@@ -59,12 +53,7 @@ test "the card is in full sight when a save has failed, and while its flight is 
 // Notes where W has the bird at each frame, and then opens the card with the ghost on.
 fn race_flight(take player: keyboard.Player) -> Onlooker {
   _ = player.press("mw")
-  var path: List<Cell> = [player.state.game.flier.cell()]
-  while player.state.game.outcome() is none {
-    player.state.advance()
-    path.push(player.state.game.flier.cell())
-  }
-
+  path = watched_path(player.state)
   _ = player.press("m{keyboard.enter}g")
   Onlooker { player, ghost_path: path }
 }
@@ -82,8 +71,7 @@ test "a ghost that slipped past a bar doesn't hide the wall that my faster spin 
     .replace("garden left 2 6", "cage left 1 8")
     .replace("<<<<<<<<<<", "==========")
     .replace("@............", "@.........<<<")
-  var player = keyboard.at_menu()
-  player.state = App.new([Entry.new(card_file.parse(barred))])
+  var player = keyboard.at_menu(gap_game(file: barred))
   _ = player.press(keyboard.enter + right_arrow, 50)
   var racer = race_flight(player)
   _ = racer.press("xxxxxxx")

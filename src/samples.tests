@@ -1,5 +1,8 @@
-// Small cards for tests.
+// Small cards for tests, and games that have them.
+import ./app { App }
 import ./card { Card }
+import ./card_file
+import ./entries { Entry }
 import ./flights { Flight }
 import ./grid { Cell, columns, rows }
 import ./round { Layout, Move }
@@ -69,6 +72,25 @@ pub fn gap_card_with(line_number: Int, text: Str) -> Text {
   var lines = gap_card.lines().map(line => "{line}\n")
   lines[line_number - 1] = "{text}\n"
   lines.join("")
+}
+
+// A game whose one card of my own is The Gap, or this edit of it. That card is chosen in the menu.
+pub fn gap_game(best: Flight? = none, file: Str = gap_card) -> App {
+  var entry = Entry.new(card_file.parse(file))
+  if best is some(flight) { entry.offer(flight) }
+  App.new([entry])
+}
+
+// Where W has the bird after each number of frames, up to its win.
+pub fn watched_path(take state: App) -> List<Cell> {
+  state.watch()
+  var path: List<Cell> = [state.game.flier.cell()]
+  while state.game.outcome() is none {
+    state.advance()
+    path.push(state.game.flier.cell())
+  }
+
+  path
 }
 
 // Draws the start of a row, with an x for each cell that passes the test.

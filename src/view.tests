@@ -1,7 +1,5 @@
-import ./card_file
-import ./entries { Entry }
 import ./keyboard { at_card, at_menu, down_arrow, enter, escape, every_key, right_arrow, up_arrow }
-import ./samples
+import ./samples { gap_game }
 
 test "the toy waits for the first move" {
   var player = at_card(0)
@@ -148,14 +146,8 @@ test "no keys, even in a burst, keep the game from being drawn" (bursts: List<(u
   }
 }
 
-fn with_gap_chosen() -> keyboard.Player {
-  var player = at_menu()
-  player.state = App.new([Entry.new(card_file.parse(samples.gap_card))])
-  player
-}
-
 test "Escape pauses a round that I'm flying, and opens the menu once it's over" {
-  var player = with_gap_chosen()
+  var player = at_menu(gap_game())
   _ = player.press(enter + right_arrow, 10)
   paused = player.press(escape)
   expect paused.contains("Paused. Press P to go on.") and player.state.game.flier.cell().x + 1 == 8
@@ -167,7 +159,7 @@ test "Escape pauses a round that I'm flying, and opens the menu once it's over" 
 
 // The Gap has been won by walking right, and the player is back in the menu.
 fn after_crossing() -> keyboard.Player {
-  var player = with_gap_chosen()
+  var player = at_menu(gap_game())
   _ = player.press(enter + right_arrow, 34)
   expect player.press(enter).contains("7. The Gap               ★★★")
   player
