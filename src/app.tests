@@ -42,8 +42,25 @@ test "winning the sixth card or my last leads back to the menu" {
   expect all_stars(state) == List.filled_by(state.cards.size, at => if at == index { 3 } else { 0 })
 }
 
-type Event = move(Move) | frames(Small) | pause_key | interruption
-type Small = Int where 1 <= it <= 8
+type Event = move(Move) | frames(FewFrames) | pause_key | interruption
+type FewFrames = Int where 1 <= it <= 8
+
+// Returns the round as it was after each frame that was played.
+fn undergo(edit state: App, event: Event) -> List<Round> {
+  var flown = List<Round>()
+  match event {
+    :move(move) => state.make_move(move)
+    :frames(count) => for _ in 0..count {
+      before = copy state.game.scene.frame
+      state.advance()
+      if state.game.scene.frame > before { flown.push(state.game) }
+    }
+    :pause_key => state.toggle_pause()
+    :interruption => state.pause()
+  }
+
+  flown
+}
 
 test "a flight replays frame for frame, whatever pauses were taken" (
   choice: u8,
@@ -52,17 +69,7 @@ test "a flight replays frame for frame, whatever pauses were taken" (
   var state = gap_game(), flown = List<Round>()
   state.choose(Int(choice))
   state.start_round()
-  for event in events {
-    match event {
-      :move(move) => state.make_move(move)
-      :frames(count) => for _ in 0..count {
-        state.advance()
-        if state.game.scene.frame > flown.size { flown.push(state.game) }
-      }
-      :pause_key => state.toggle_pause()
-      :interruption => state.pause()
-    }
-  }
+  for event in events { flown.append(undergo(edit state, event)) }
 
   :player(flight) = state.pilot else panic("it's watching")
   var replayed = state.level().start()
@@ -74,8 +81,18 @@ test "a flight replays frame for frame, whatever pauses were taken" (
 
 type RaceEvent = play(Event) | walk_right | long_wait | ghost_key | retry
 
+fn undergo_in_race(edit state: App, event: RaceEvent) {
+  match event {
+    :play(ordinary) => _ = undergo(edit state, ordinary)
+    :walk_right => state.make_move(:steer(:head(:right)))
+    :long_wait => for _ in 0..20 { state.advance() }
+    :ghost_key => state.toggle_ghost()
+    :retry => state.start_over()
+  }
+}
+
 test "the ghost is where W has the bird, and my round goes as it does without one" (
-  head_start: Small,
+  head_start: FewFrames,
   events: List<RaceEvent>,
 ) {
   var racing = gap_game(), alone = gap_game(), is_on = false
@@ -83,27 +100,14 @@ test "the ghost is where W has the bird, and my round goes as it does without on
   cross(edit alone, 2 * head_start)
   var path = List<Cell>()
   for event in [RaceEvent.retry] + events {
-    undergo(edit racing, event)
-    undergo(edit alone, event)
+    undergo_in_race(edit racing, event)
+    undergo_in_race(edit alone, event)
     alone.ghost = none
     if event is :retry { path = watched_path(racing) }
     if event is :ghost_key { is_on = not is_on }
     expect racing.ghost_in_sight().map(ghost => ghost.cell())
       == if is_on { path.get(racing.game.scene.frame) } else { none }
     expect App { ..racing, ghost: none, wants_ghost: false } == alone
-  }
-}
-
-fn undergo(edit state: App, event: RaceEvent) {
-  match event {
-    :play(:move(move)) => state.make_move(move)
-    :play(:frames(count)) => for _ in 0..count { state.advance() }
-    :play(:pause_key) => state.toggle_pause()
-    :play(:interruption) => state.pause()
-    :walk_right => state.make_move(:steer(:head(:right)))
-    :long_wait => for _ in 0..20 { state.advance() }
-    :ghost_key => state.toggle_ghost()
-    :retry => state.start_over()
   }
 }
 

@@ -44,12 +44,18 @@ fn Sitting.choice(edit self, keys: Str = "") -> Text {
   runs.map(run => run.text).join("").words().list().join(" ")
 }
 
-// Plays the chosen card, standing still for this many frames and then walking right. Returns the
-// screen once The Gap would be won.
-fn Sitting.cross(edit self, after_frames: Int = 0) -> Text {
+// Plays the chosen card, standing still for this many frames and then walking right. The bird will
+// win The Gap, and save its flight, within the next second.
+fn Sitting.approach_seed(edit self, after_frames: Int = 0) {
   _ = @press(enter)
   if after_frames > 0 { _ = @press(down_arrow, 100ms * after_frames) }
-  @press(right_arrow, 4s)
+  _ = @press(right_arrow, 3s)
+}
+
+// The same, but it waits for the win, and returns the screen.
+fn Sitting.cross(edit self, after_frames: Int = 0) -> Text {
+  @approach_seed(after_frames)
+  @press("", 1s)
 }
 
 const flight_file = "gap.card.flight"
@@ -471,13 +477,6 @@ test "whatever the two files hold, a save costs no flight that may win, and says
       == if is_better and not is_needed { bytes.encode(flight) } else { rival.contents }
     expect (failure is not none) == (is_better and is_needed)
   })
-}
-
-// Sets the bird walking, so that it will win, and save its flight, within the next second.
-fn Sitting.approach_seed(edit self, after_frames: Int = 0) {
-  _ = @press(enter)
-  if after_frames > 0 { _ = @press(down_arrow, 100ms * after_frames) }
-  _ = @press(right_arrow, 3s)
 }
 
 test "whatever interrupts a save, the old flight or the new one is left whole" {

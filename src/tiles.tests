@@ -53,7 +53,8 @@ test "the ghost shows which way it faces" {
   expect top_line(Round.new(layout_with(["@o", "="]), 2, 100), ghost) == "◆►● ◁◇"
 }
 
-type Move = steer(Command) | spin(Notch) | wait
+// A move, or a turn of the card without one.
+type Action = steer(Command) | spin(Notch) | wait
 
 const busy_corner: List<Text> = [
   "..}}}}vv^^..#o",
@@ -72,12 +73,12 @@ fn halves_on_screen(game: Round) -> List<Char> {
 // This reads the screen, and knows no more of the rules than SPEC.md says.
 test "the screen shows the union of the last pictures, and warns before any of it goes" (
   first: Spin,
-  moves: List<Move>,
+  actions: List<Action>,
 ) {
   layout = layout_with(busy_corner)
   var game = Round.new(layout, first, 1_000_000), earlier = List<List<Char>>()
-  for move in moves.first_items(30) {
-    match move {
+  for action in actions.first_items(30) {
+    match action {
       :steer(command) => game.command(command)
       :spin(notch) => game.turn_dial(notch)
       :wait => {}
