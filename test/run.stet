@@ -1,36 +1,14 @@
-// Types into the built program, PROGRAM, on a terminal of its own, and checks what it draws.
-//
-// Keep this to starting, a key or two and quitting. Test whole screens with a ui.Session.
-import exec
-import settings
-import tasks
-import extra/tui
-import ./watching { wait_for }
+// Plays the first card in the built program, as far as its first seed.
+import ./running
 
 fn main() {
-  program = settings.program("PROGRAM") else panic("PROGRAM isn't set")
-  options = exec.Start {
-    input: :terminal,
-    output: :terminal,
-    rows: 24,
-    columns: 80,
-    input_permit: exec.any_input(),
-  }
-
-  // To pass arguments, write "{program} ARG" in place of `program`.
-  :started(child) = exec.start(program, options) else panic("it didn't start")
-  terminal = Exec.stream(child, :input) else panic("it has no terminal")
-  var screen = tui.Pane.new(80, 24, 0)
-  wait_for(terminal, edit screen, "Enter play")
-  terminal.add("\r".bytes)
-  wait_for(terminal, edit screen, "Spin faster with X")
-  terminal.add("xxxx".bytes)
-  wait_for(terminal, edit screen, "▓▓".repeat(26))
-  terminal.add("\x1b[C".bytes)
-  wait_for(terminal, edit screen, "Seeds ●○")
-  terminal.add("q".bytes)
-
-  // Read to the end, since it can't end while the terminal's buffer is full.
-  while tasks.limit_waits(10s, () => terminal.next()) is not none {}
-  if not exec.wait_for_end(child) is :exited(0) { panic("it didn't end cleanly") }
+  var game = running.start()
+  game.wait_for("Enter play")
+  game.press("\r")
+  game.wait_for("Spin faster with X")
+  game.press("xxxx")
+  game.wait_for("▓▓".repeat(26))
+  game.press("\x1b[C")
+  game.wait_for("Seeds ●○")
+  game.quit()
 }
