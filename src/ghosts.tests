@@ -1,6 +1,9 @@
 // Races on The Gap, played by keys and read from the screen. Columns count from 1.
+import bytes
+import server/scenarios { write_file }
 import ./keyboard { down_arrow, enter, in_round, right_arrow }
 import ./samples { gap_game, quick_flight, slow_flight }
+import ./sittings { flight_file, saved_flight, sit_down, with_gap_card }
 
 // The column of the tile in row 13 that has this glyph, which is nowhere else on the screen.
 fn column_of(glyph: Char, screen: Str) -> Int? {
@@ -119,4 +122,21 @@ test "G does nothing in a terminal that's too small, or from a long freeze" {
   _ = player.press("g")
   player.resize((80, 24))
   expect ghost(player.screen()) is none
+}
+
+test "I can race a flight from disk, and save the same bytes as without its ghost" with scenarios {
+  (flight, frames) = each((quick_flight, 10), (slow_flight, 0))
+  is_ghost_on = each(false, true)
+  with_gap_card(() => {
+    write_file(flight_file, bytes.encode(flight))
+    var sitting = sit_down()
+    expect sitting.press(enter + if is_ghost_on { "g" } else { "" }).contains("G ghost")
+    if frames > 0 { _ = sitting.press(down_arrow, 100ms * frames) }
+    expect sitting.press(right_arrow, 1s).contains("◇▷") == is_ghost_on
+    expect sitting.press("", 3s).contains("Every seed is gathered.")
+    expect saved_flight() == bytes.encode(quick_flight)
+
+    var next = sit_down()
+    expect not next.press(enter + down_arrow, 1s).contains("◇")
+  })
 }

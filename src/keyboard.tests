@@ -4,6 +4,7 @@ import extra/tui { Frame }
 import ./app { App }
 import ./drawings { Lag }
 import ./round { frame_time }
+import ./samples { gap_game }
 import ./view
 
 pub const enter = "\r"
@@ -98,4 +99,12 @@ pub fn Player.press(edit self, keys: Str, frames: Int = 0) -> Text {
   }
 
   @screen()
+}
+
+// The Gap has been won by walking right, and the player is back in the menu.
+pub fn after_crossing() -> Player {
+  var player = at_menu(gap_game())
+  _ = player.press(enter + right_arrow, 34)
+  expect player.press(enter).contains("7. The Gap               ★★★")
+  player
 }

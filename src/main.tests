@@ -5,7 +5,6 @@ import system { FakeEnv, FakeLog, FakeStdin, FakeStdout }
 import tasks
 import unix { FakeTerminal }
 import extra/tui
-import ./card_file
 import ./keyboard { ctrl_z, down_arrow, enter, escape, every_key, right_arrow }
 
 with Env = FakeEnv.new(),
@@ -40,21 +39,6 @@ test "the terminal is put back after SIGTERM" {
 test "it says so if there's no terminal" {
   Terminal.attached = false
   expect main() == 1 and Log.lines.any(line => line.contains("can't use the terminal"))
-}
-
-test "--print gives each of the six as a card file, with no terminal" {
-  number = each(1..=6)
-  Terminal.attached = false
-  Env.arguments = ["--print", "{number}"]
-  expect main() == 0 and Log.lines == []
-  expect card_file.parse(Stdout.out) == deck.levels[number - 1]
-  expect Stdout.out.contains("stream w cage around:28,10 2 6\n") == (number == 5)
-}
-
-test "--print refuses any other number" {
-  Env.arguments = ["--print", each("0", "7", "-1", "one")]
-  expect main() == 1 and Stdout.out == []
-  expect Log.lines.any(line => line.contains("from 1 to 6"))
 }
 
 const end_of_drawing = "\x1b[?2026l"

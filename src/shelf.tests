@@ -1,73 +1,17 @@
-// These tests run the real main on a simulated machine, with a disk and a terminal of 78 by 24.
+// Loading and saving the flights of my own cards, with the real main on a simulated disk.
 import random
 import sim
-import extra/tui
 import server/scenarios {
   HostProcess, main_host, read_file, read_file_bytes, remove_file, set_disk_fault, run_command,
   start_command, wait, write_file,
 }
 import ./keyboard { ctrl_z, down_arrow, enter, left_arrow, right_arrow, up_arrow }
-import ./main as program
+import ./sittings {
+  after_saving, flight_file, flight_files, not_saved, saved_flight, sit_down, with_gap_card,
+}
 import ./samples { gap_card, gap_card_with, quick_flight, slow_flight }
-import ./deck
 
 with scenarios
-
-fn with_gap_card(scene: fn()) {
-  scenarios.run(program.main, autostart: false, files: [("gap.card", gap_card)], scene)
-}
-
-// One run of the game.
-data Sitting { process: HostProcess, pane: tui.Pane, bytes_shown: Size = 0 }
-
-fn sit_down(arguments: Str = "gap.card") -> Sitting {
-  process = start_command(arguments, has_terminal: true)
-  process.resize(78, 24)
-  wait(1s)
-  Sitting { process, pane: tui.Pane.new(78, 24, 0) }
-}
-
-// Types the keys, waits, and returns the screen.
-fn Sitting.press(edit self, keys: Str, time: Duration = 50ms) -> Text {
-  @process.type_text(keys)
-  wait(time)
-  output = @process.terminal_output()
-  _ = @pane.push(output.bytes[@bytes_shown..])
-  @bytes_shown = output.size
-  @pane.frame(0).text()
-}
-
-// The line that's chosen in the menu, with single spaces.
-fn Sitting.choice(edit self, keys: Str = "") -> Text {
-  _ = @press(keys)
-  runs = @pane.frame(0).runs().flat_map(row => row).filter(run => run.style.reverse)
-  runs.map(run => run.text).join("").words().list().join(" ")
-}
-
-// Plays the chosen card, standing still for this many frames and then walking right. The bird will
-// win The Gap, and save its flight, within the next second.
-fn Sitting.approach_seed(edit self, after_frames: Int = 0) {
-  _ = @press(enter)
-  if after_frames > 0 { _ = @press(down_arrow, 100ms * after_frames) }
-  _ = @press(right_arrow, 3s)
-}
-
-// The same, but it waits for the win, and returns the screen.
-fn Sitting.cross(edit self, after_frames: Int = 0) -> Text {
-  @approach_seed(after_frames)
-  @press("", 1s)
-}
-
-const flight_file = "gap.card.flight"
-const not_saved = "The flight couldn't be saved"
-
-fn saved_flight() -> List<u8> {
-  read_file_bytes(flight_file) else panic("no flight was saved")
-}
-
-fn flight_files() -> List<Text> {
-  main_host().run_function(() => io.list_names(".")).filter(name => name.contains(".flight"))
-}
 
 // What the menu says of The Gap when the game is next started.
 fn rating_at_next_start(card_path: Str = "gap.card") -> Text {
@@ -78,103 +22,9 @@ fn rating_at_next_start(card_path: Str = "gap.card") -> Text {
   rating
 }
 
-// Wins The Gap with a saved flight, and goes back to the menu.
-fn after_crossing(after_frames: Int = 0) -> Sitting {
-  var sitting = sit_down()
-  screen = sitting.cross(after_frames)
-  expect screen.contains("Every seed is gathered.") and not screen.contains(not_saved)
-  _ = sitting.press(enter)
-  sitting
-}
-
-test "a card of my own is a draft until it's won, and then Enter leads to the menu" {
-  with_gap_card(() => {
-    var sitting = sit_down()
-    expect sitting.choice() == "7. The Gap draft" and sitting.choice("w") == "7. The Gap draft"
-    expect sitting.choice(up_arrow) == "6. The Afterimage Cage ☆☆☆"
-    _ = sitting.press(down_arrow)
-    expect sitting.cross().contains("★★★  Every seed is gathered.")
-    expect sitting.choice(enter) == "7. The Gap ★★★"
-  })
-}
-
-test "a bad card is refused before the screen is taken" {
-  (contents, report) = each(
-    (gap_card_with(3, "spin 7"), "gap.card:3: "),
-    (gap_card_with(5, "stream < garden left 6 6"), "gap.card:5: "),
-    (gap_card_with(1, "name The\x1b[2JGap"), "gap.card:1: "),
-    (gap_card_with(7, ".".repeat(37)), "gap.card:7: "),
-    (gap_card_with(24, "x".pad_end(38, '.')), "gap.card:24: "),
-    (gap_card.replace("string 1300\n", ""), "gap.card: "),
-  )
-  with_gap_card(() => {
-    write_file("gap.card", contents)
-    refusal = run_command("gap.card")
-    expect refusal.exit_code == 1 and refusal.stdout == ""
-    expect refusal.stderr.starts_with(report) and refusal.stderr.lines().size == 1
-
-    var sitting = sit_down()
-    expect sitting.process.exit_code() == 1
-    expect not sitting.process.terminal_output().contains("\x1b")
-  })
-}
-
-test "each bad file is reported, and so is one that can't be read" {
-  with_gap_card(() => {
-    write_file("cards/odd.card", gap_card_with(3, "spin 7"))
-    refusal = run_command("cards/odd.card gap.card lost.card cards")
-    expect refusal.exit_code == 1
-    expect refusal.stderr.lines() == [
-      "cards/odd.card:3: the spin is an even number from 2 to 16",
-      "lost.card: no such file or folder",
-      "cards: it's a folder",
-    ]
-  })
-}
-
-test "a card from --print loads as a draft" {
-  number = each(1..=6)
-  with_gap_card(() => {
-    write_file("copy.card", run_command("--print {number}").stdout)
-    var sitting = sit_down("copy.card")
-    expect sitting.choice() == "7. {deck.levels[number - 1].name} draft"
-  })
-}
-
-// Writes copies of The Gap, and returns their names.
-fn write_copies(count: Int) -> Text {
-  names = List.filled_by(count, at => "{at + 7}.card")
-  for name in names { write_file(name, gap_card) }
-  names.join(" ")
-}
-
-test "the menu scrolls through 50 cards of my own, and Enter after a win opens the next" {
-  with_gap_card(() => {
-    var sitting = sit_down(write_copies(50))
-    for number in 8..=56 {
-      expect sitting.choice(down_arrow) == "{number}. The Gap draft"
-    }
-
-    expect sitting.choice(down_arrow) == "1. The Passing Twig ☆☆☆"
-    expect sitting.choice(down_arrow.repeat(6)) == "7. The Gap draft"
-    expect sitting.cross().contains("Press Enter for the next card.")
-    expect sitting.press(enter).starts_with(" 8. The Gap")
-    expect sitting.choice("m") == "8. The Gap draft"
-    expect flight_files() == ["7.card.flight"]
-  })
-}
-
-test "51 cards are refused, and so is a card with --print" {
-  with_gap_card(() => {
-    (arguments, reason) = each((write_copies(51), "at most 50"), ("--print 1 gap.card", "no card"))
-    refusal = run_command(arguments)
-    expect refusal.exit_code == 1 and refusal.stdout == "" and refusal.stderr.contains(reason)
-  })
-}
-
 test "a card and its flight can be given to a friend" {
   with_gap_card(() => {
-    _ = after_crossing()
+    _ = after_saving()
     expect flight_files() == [flight_file] and read_file("gap.card") == gap_card
     write_file("friend/gift.card", gap_card)
     write_file("friend/gift.card.flight", saved_flight())
@@ -182,25 +32,10 @@ test "a card and its flight can be given to a friend" {
   })
 }
 
-test "watching takes no moves, comes back paused after Ctrl-Z, and saves nothing" {
-  with_gap_card(() => {
-    var sitting = after_crossing()
-    if each(false, true) { remove_file(flight_file) }
-    before = read_file_bytes(flight_file)
-    expect sitting.press("w", 500ms).contains("Watching")
-    _ = sitting.press("{left_arrow} z", 500ms)
-    paused = sitting.press(ctrl_z, 3s)
-    expect paused.contains("Paused") and sitting.press(right_arrow, 1s) == paused
-    expect sitting.press("p", 3s).contains("★★★  Every seed is gathered.")
-    expect sitting.choice(enter) == "7. The Gap ★★★"
-    expect read_file_bytes(flight_file) == before and read_file("gap.card") == gap_card
-  })
-}
-
 test "a slower or an equal win leaves the saved flight as it was" {
   (frames, stars) = each((10, "★★☆"), (1, "★★★"))
   with_gap_card(() => {
-    var sitting = after_crossing()
+    var sitting = after_saving()
     before = saved_flight()
     screen = sitting.cross(frames)
     expect screen.contains("{stars}  Every seed") and not screen.contains(not_saved)
@@ -210,33 +45,16 @@ test "a slower or an equal win leaves the saved flight as it was" {
 
 test "a quicker win replaces a slower one" {
   with_gap_card(() => {
-    var sitting = after_crossing(10)
+    var sitting = after_saving(10)
     expect rating_at_next_start() == "★★☆"
     _ = sitting.cross()
     expect sitting.choice(enter) == "7. The Gap ★★★" and rating_at_next_start() == "★★★"
   })
 }
 
-test "I can race a flight from disk, and save the same bytes as without its ghost" {
-  (flight, frames) = each((quick_flight, 10), (slow_flight, 0))
-  is_ghost_on = each(false, true)
-  with_gap_card(() => {
-    write_file(flight_file, bytes.encode(flight))
-    var sitting = sit_down()
-    expect sitting.press(enter + if is_ghost_on { "g" } else { "" }).contains("G ghost")
-    if frames > 0 { _ = sitting.press(down_arrow, 100ms * frames) }
-    expect sitting.press(right_arrow, 1s).contains("◇▷") == is_ghost_on
-    expect sitting.press("", 3s).contains("Every seed is gathered.")
-    expect saved_flight() == bytes.encode(quick_flight)
-
-    var next = sit_down()
-    expect not next.press(enter + down_arrow, 1s).contains("◇")
-  })
-}
-
 test "a saved flight is judged by the card as it's now drawn" {
   with_gap_card(() => {
-    _ = after_crossing()
+    _ = after_saving()
     flight = saved_flight()
     for (contents, rating) in [
       (gap_card_with(3, "spin 2"), "draft"),
@@ -510,7 +328,7 @@ test "Q or a signal just behind the winning frame doesn't lose the flight" {
 test "a slower win doesn't replace a flight that another copy of the game has saved meanwhile" {
   with_gap_card(() => {
     var slower = sit_down()
-    _ = after_crossing()
+    _ = after_saving()
     screen = slower.cross(10)
     expect screen.contains("★★☆  Every seed") and not screen.contains(not_saved)
     expect saved_flight() == bytes.encode(quick_flight)

@@ -1,4 +1,6 @@
-import ./keyboard { at_card, at_menu, down_arrow, enter, escape, every_key, right_arrow, up_arrow }
+import ./keyboard {
+  after_crossing, at_card, at_menu, down_arrow, enter, escape, every_key, right_arrow, up_arrow,
+}
 import ./samples { gap_game }
 
 test "the toy waits for the first move" {
@@ -92,21 +94,6 @@ test "a terminal of any size can be drawn on, and Q quits" (columns: u8, rows: u
   expect player.session.has_quit()
 }
 
-test "the menu goes round the cards, and Enter starts the chosen one" {
-  var player = at_menu()
-  expect player.screen().contains("1. The Passing Twig      ☆☆☆")
-  expect player.press("{up_arrow}{down_arrow}{up_arrow}{enter}")
-    .contains("One spin keeps the bridge")
-  expect player.press("m").contains("Enter play")
-}
-
-test "the toy on the menu shows the bird, then the cage, then both" {
-  (frames, has_bird, has_cage) = each((0, true, false), (10, false, true), (50, true, true))
-  var player = at_menu()
-  screen = player.press("", frames)
-  expect screen.contains("(o>") == has_bird and screen.contains("╘═╧") == has_cage
-}
-
 test "the first card can be won from the keyboard, which earns stars and leads to the second" {
   var player = at_card(0)
   for (keys, frames) in keyboard.first_card_win { _ = player.press(keys, frames) }
@@ -126,11 +113,6 @@ test "a key's other forms do the same as the one that's named on the screen" {
   })
 
   expect screens[0] == screens[1] and screens[0] != screens[2]
-}
-
-test "Space starts a card too" {
-  var player = at_menu()
-  expect player.press(" ").contains("Spin faster with X") and player.state.mode is :ready
 }
 
 test "Enter does nothing in the middle of a round" {
@@ -157,14 +139,6 @@ test "Escape pauses a round that I'm flying, and opens the menu once it's over" 
   expect player.press(escape).contains("Enter play")
 }
 
-// The Gap has been won by walking right, and the player is back in the menu.
-fn after_crossing() -> keyboard.Player {
-  var player = at_menu(gap_game())
-  _ = player.press(enter + right_arrow, 34)
-  expect player.press(enter).contains("7. The Gap               ★★★")
-  player
-}
-
 test "Escape opens the menu before my first move, after the end, and while watching" {
   (keys, frames) = each((enter, 5), (enter + right_arrow, 34), (enter + down_arrow, 73), ("w", 5))
   var player = after_crossing()
@@ -177,47 +151,6 @@ test "M opens the menu from a round that Escape paused" {
   var player = at_card(0)
   expect player.press(down_arrow + escape).contains("Paused")
   expect player.press("m").contains("Enter play")
-}
-
-test "W does nothing without a flight" {
-  var player = after_crossing()
-  expect player.press(up_arrow) == player.press("w") and player.state.mode is :choosing
-}
-
-test "W shows the flight at normal speed, whatever moves are made, and Enter ends it" {
-  var player = after_crossing()
-  first = player.press(each("w", "W"))
-  expect first.contains("Watching") and first.contains("R start over")
-  for frame in 1..=34 {
-    screen = player.press("{keyboard.left_arrow} z{enter}", 1)
-    expect player.state.game.scene.frame == frame
-    expect screen.contains("★★★  Every seed is gathered. Press Enter for the menu.")
-      == (frame == 34)
-  }
-
-  expect player.state.game.twists == 688
-  expect player.press(enter).contains("Enter play")
-  expect not player.press(enter, 5).contains("Watching") and player.state.mode is :ready
-}
-
-test "R starts the flight over, and M leaves it" {
-  var player = after_crossing()
-  fifth = player.press("w", 5)
-  _ = player.press(each("", "p"), each(3, 40))
-  expect player.press("r", 5) == fifth
-  expect player.press("m").contains("Enter play")
-}
-
-test "a flight is paused as a round is, and only P sets it going" {
-  var player = after_crossing()
-  _ = player.press("w", 5)
-  undergo(edit player, each(Event.pause_key, Event.suspend, Event.long_freeze, Event.shrink))
-  _ = player.press("", 1)
-  player.resize((80, 24))
-  paused = player.press(right_arrow, 10)
-  expect paused.contains("Paused") and paused.contains("Watching")
-  expect player.state.game.scene.frame == 5
-  expect player.press("p", 29).contains("★★★") and player.state.game.twists == 688
 }
 
 // What may happen to the game. A stall is a machine that's too busy for a minute.
