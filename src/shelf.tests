@@ -22,6 +22,35 @@ fn rating_at_next_start(card_path: Str = "gap.card") -> Text {
   rating
 }
 
+// The Gap with its seed on the other side of the nest. Neither drawing's flights win the other.
+const redrawn_card = gap_card_with(19, "o.@".pad_end(38, '.'))
+
+const no_card_notice = "{not_saved}: the card's file can't be read as a card."
+
+// What may be wrong with a card's file while it's being edited.
+type Upset = typo | renamed | emptied | folder | unreadable
+
+fn upset_card(upset: Upset) {
+  contents = read_file("gap.card") else panic("there's no card")
+  match upset {
+    :typo => write_file("gap.card", contents.replace("card\n.", "card\n"))
+    :renamed => main_host().run_function(() => io.rename("gap.card", "gap.old"))
+    :emptied => write_file("gap.card", "")
+    :folder => {
+      remove_file("gap.card")
+      write_file("gap.card/inside", "")
+    }
+    :unreadable => main_host().run_function(() => file_details.chmod("gap.card", 0o200))
+  }
+}
+
+fn put_card(contents: Str) {
+  main_host().run_function(() => io.remove_tree("gap.card"))
+  write_file("gap.card", contents)
+}
+
+// Loading
+
 test "a card and its flight can be given to a friend" {
   with_gap_card(() => {
     _ = after_saving()
@@ -29,26 +58,6 @@ test "a card and its flight can be given to a friend" {
     write_file("friend/gift.card", gap_card)
     write_file("friend/gift.card.flight", saved_flight())
     expect rating_at_next_start("friend/gift.card") == "★★★"
-  })
-}
-
-test "a slower or an equal win leaves the saved flight as it was" {
-  (frames, stars) = each((10, "★★☆"), (1, "★★★"))
-  with_gap_card(() => {
-    var sitting = after_saving()
-    before = saved_flight()
-    screen = sitting.cross(frames)
-    expect screen.contains("{stars}  Every seed") and not screen.contains(not_saved)
-    expect sitting.choice(enter) == "7. The Gap ★★★" and saved_flight() == before
-  })
-}
-
-test "a quicker win replaces a slower one" {
-  with_gap_card(() => {
-    var sitting = after_saving(10)
-    expect rating_at_next_start() == "★★☆"
-    _ = sitting.cross()
-    expect sitting.choice(enter) == "7. The Gap ★★★" and rating_at_next_start() == "★★★"
   })
 }
 
@@ -98,6 +107,39 @@ test "an empty or cut-off flight doesn't count, even where a bird could win with
   })
 }
 
+// Which wins are saved
+
+test "a slower or an equal win leaves the saved flight as it was" {
+  (frames, stars) = each((10, "★★☆"), (1, "★★★"))
+  with_gap_card(() => {
+    var sitting = after_saving()
+    before = saved_flight()
+    screen = sitting.cross(frames)
+    expect screen.contains("{stars}  Every seed") and not screen.contains(not_saved)
+    expect sitting.choice(enter) == "7. The Gap ★★★" and saved_flight() == before
+  })
+}
+
+test "a quicker win replaces a slower one" {
+  with_gap_card(() => {
+    var sitting = after_saving(10)
+    expect rating_at_next_start() == "★★☆"
+    _ = sitting.cross()
+    expect sitting.choice(enter) == "7. The Gap ★★★" and rating_at_next_start() == "★★★"
+  })
+}
+
+test "the six save nothing" {
+  with_gap_card(() => {
+    var sitting = sit_down()
+    _ = sitting.press(down_arrow + enter)
+    for (keys, frames) in keyboard.first_card_win { _ = sitting.press(keys, 100ms * frames) }
+    expect sitting.choice("m") == "1. The Passing Twig ★★★" and flight_files() == []
+  })
+}
+
+// When a flight can't be saved
+
 test "if the save fails, the screen says so, and the win counts until I quit" {
   is_disk_full = each(false, true)
   with_gap_card(() => {
@@ -120,15 +162,6 @@ test "a slower win saves the quicker flight that couldn't be saved before" {
     set_disk_fault(:ok)
     _ = sitting.press(enter)
     expect not sitting.cross(10).contains(not_saved) and rating_at_next_start() == "★★★"
-  })
-}
-
-test "the six save nothing" {
-  with_gap_card(() => {
-    var sitting = sit_down()
-    _ = sitting.press(down_arrow + enter)
-    for (keys, frames) in keyboard.first_card_win { _ = sitting.press(keys, 100ms * frames) }
-    expect sitting.choice("m") == "1. The Passing Twig ★★★" and flight_files() == []
   })
 }
 
@@ -166,8 +199,7 @@ test "a save doesn't follow a link" {
   })
 }
 
-// The Gap with its seed on the other side of the nest. Neither drawing's flights win the other.
-const redrawn_card = gap_card_with(19, "o.@".pad_end(38, '.'))
+// When the card's file has been edited
 
 test "a win on the card as it was doesn't cost me the flight for the card as it is" {
   with_gap_card(() => {
@@ -178,30 +210,6 @@ test "a win on the card as it was doesn't cost me the flight for the card as it 
     expect earlier.cross().contains("{not_saved}: the card's file has changed.")
     expect saved_flight() == flight and rating_at_next_start() == "★★★"
   })
-}
-
-const no_card_notice = "{not_saved}: the card's file can't be read as a card."
-
-// What may be wrong with a card's file while it's being edited.
-type Upset = typo | renamed | emptied | folder | unreadable
-
-fn upset_card(upset: Upset) {
-  contents = read_file("gap.card") else panic("there's no card")
-  match upset {
-    :typo => write_file("gap.card", contents.replace("card\n.", "card\n"))
-    :renamed => main_host().run_function(() => io.rename("gap.card", "gap.old"))
-    :emptied => write_file("gap.card", "")
-    :folder => {
-      remove_file("gap.card")
-      write_file("gap.card/inside", "")
-    }
-    :unreadable => main_host().run_function(() => file_details.chmod("gap.card", 0o200))
-  }
-}
-
-fn put_card(contents: Str) {
-  main_host().run_function(() => io.remove_tree("gap.card"))
-  write_file("gap.card", contents)
 }
 
 test "a win while the card is half edited doesn't cost me the flight for its new drawing" {
@@ -296,6 +304,8 @@ test "whatever the two files hold, a save costs no flight that may win, and says
     expect (failure is not none) == (is_better and is_needed)
   })
 }
+
+// Interruptions, and other copies of the game
 
 test "whatever interrupts a save, the old flight or the new one is left whole" {
   set_time_limit(120s)
