@@ -2,14 +2,13 @@
 import random
 import sim
 import server/scenarios {
-  HostProcess, main_host, read_file, read_file_bytes, remove_file, set_disk_fault, run_command,
-  start_command, wait, write_file,
+  main_host, read_file, read_file_bytes, remove_file, set_disk_fault, wait, write_file,
 }
-import ./keyboard { ctrl_z, down_arrow, enter, left_arrow, right_arrow, up_arrow }
+import ./keyboard { down_arrow, enter, left_arrow, right_arrow }
+import ./samples { gap_card, gap_card_with, quick_flight, slow_flight }
 import ./sittings {
   after_saving, flight_file, flight_files, not_saved, saved_flight, sit_down, with_gap_card,
 }
-import ./samples { gap_card, gap_card_with, quick_flight, slow_flight }
 
 with scenarios
 

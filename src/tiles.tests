@@ -3,6 +3,8 @@ import extra/tui
 import ./bird { Command }
 import ./deck
 import ./eye { Spin, max_spin, min_spin, warning_frames }
+import ./keyboard { enter }
+import ./main
 import ./round { Notch }
 import ./samples { layout_with }
 
@@ -152,4 +154,22 @@ test "however many colors the terminal has, the ghost shows on any tile, and isn
     expect sent.color != sent.background
     expect sent.color != warning.color and sent.color != warning.background
   }
+}
+
+test "on a terminal with 16 colors, a warning isn't the color of a branch, and twigs stand out"
+    with main {
+  run_as_written()
+  Env.vars["TERM"] = "xterm"
+  Stdin.after(1s, "{enter}xxx")
+  Stdin.after(3s, "q")
+  expect main.main() == 0
+
+  var pane = tui.Pane.new(80, 24, 0)
+  (drawn, _) = Stdout.out.utf8_lossy().cut_text("\x1b[?1049l")
+  _ = pane.push(drawn.bytes)
+  runs = pane.frame(0).runs().flat_map(row => row)
+  branch = runs.first_where(run => run.text.contains("█")) else panic("no branch")
+  warning = runs.first_where(run => run.text.contains("░")) else panic("no warning")
+  expect warning.style.background != branch.style.color
+  expect runs.all(run => not run.text.contains("▓") or run.style.color != run.style.background)
 }

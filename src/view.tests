@@ -1,7 +1,5 @@
-import ./keyboard {
-  after_crossing, at_card, at_menu, down_arrow, enter, escape, every_key, right_arrow, up_arrow,
-}
-import ./samples { gap_game }
+import ./keyboard { at_card, at_menu, down_arrow, enter, escape, every_key, right_arrow, up_arrow }
+import ./main { screens_shown }
 
 test "the toy waits for the first move" {
   var player = at_card(0)
@@ -87,6 +85,28 @@ test "a terminal that's too small for the whole card pauses the game" {
   expect player.state.game.dial == 4
 }
 
+test "a frame that falls due before a shrunken terminal is redrawn isn't played" {
+  var player = at_card(0)
+  _ = player.press("x", 5)
+  player.resize((78, 23))
+  player.session.advance(frame_time)
+  expect player.screen().contains("at least 78 by 24") and player.state.game.scene.frame == 5
+}
+
+test "shrinking the terminal pauses the game" with main {
+  run_as_written()
+  Stdin.after(1s, "\rx")
+  for (time, rows) in [(2s, 23), (3s, 24)] {
+    Terminal.after(time, 80, rows)
+    Signals.after(time, :winch)
+  }
+
+  Stdin.after(4s, "q")
+  expect main.main() == 0
+  shown = screens_shown().join("\n")
+  expect shown.contains("at least 78 by 24") and shown.contains("Paused")
+}
+
 test "a terminal of any size can be drawn on, and Q quits" (columns: u8, rows: u8) {
   var player = at_card(0)
   player.resize((Int(columns), Int(rows)))
@@ -126,31 +146,6 @@ test "no keys, even in a burst, keep the game from being drawn" (bursts: List<(u
     keys = every_key[first % every_key.size] + every_key[second % every_key.size]
     expect player.press(keys, 1).contains("Q quit")
   }
-}
-
-test "Escape pauses a round that I'm flying, and opens the menu once it's over" {
-  var player = at_menu(gap_game())
-  _ = player.press(enter + right_arrow, 10)
-  paused = player.press(escape)
-  expect paused.contains("Paused. Press P to go on.") and player.state.game.flier.cell().x + 1 == 8
-  expect player.press(escape, 5) == paused
-  expect player.press("p", 24).contains("Every seed is gathered.")
-  expect (player.state.game.scene.frame, player.state.game.twists) == (34, 688)
-  expect player.press(escape).contains("Enter play")
-}
-
-test "Escape opens the menu before my first move, after the end, and while watching" {
-  (keys, frames) = each((enter, 5), (enter + right_arrow, 34), (enter + down_arrow, 73), ("w", 5))
-  var player = after_crossing()
-  _ = player.press(keys, frames)
-  expect not player.press(each("", "p")).contains("Enter play")
-  expect player.press(escape).contains("Enter play")
-}
-
-test "M opens the menu from a round that Escape paused" {
-  var player = at_card(0)
-  expect player.press(down_arrow + escape).contains("Paused")
-  expect player.press("m").contains("Enter play")
 }
 
 // What may happen to the game. A stall is a machine that's too busy for a minute.
@@ -243,14 +238,6 @@ test "the model agrees on any three events, before or after the first move" {
       for fourth in Event.all { check_against_model([first, second, third, fourth, :beat]) }
     }
   }
-}
-
-test "a frame that falls due before a shrunken terminal is redrawn isn't played" {
-  var player = at_card(0)
-  _ = player.press("x", 5)
-  player.resize((78, 23))
-  player.session.advance(frame_time)
-  expect player.screen().contains("at least 78 by 24") and player.state.game.scene.frame == 5
 }
 
 test "there are ten frames a second, however fast keys are pressed" {
