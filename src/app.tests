@@ -17,7 +17,8 @@ test "a worse win doesn't replace a better one, and nor does an equal one or a l
   cross(edit state)
   expect (state.game.scene.frame, state.game.twists) == (34, 688)
   best = copy state.cards[6].best
-  (wait, frame, twists, stars) = each((10, 44, 508, 2), (1, 34, 688, 3), (50, 73, 0, 0))
+  (wait, frame, twists, stars) =
+    each((10, 44, 508, 2), (16, 50, 400, 2), (1, 34, 688, 3), (50, 73, 0, 0))
   cross(edit state, wait)
   expect (state.game.scene.frame, state.game.twists, state.stars()) == (frame, twists, stars)
   expect state.cards[6].best == best and all_stars(state) == [0, 0, 0, 0, 0, 0, 3]

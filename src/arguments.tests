@@ -15,6 +15,8 @@ test "a bad card is refused before the screen is taken" {
     (gap_card_with(7, ".".repeat(37)), "gap.card:7: "),
     (gap_card_with(24, "x".pad_end(38, '.')), "gap.card:24: "),
     (gap_card.replace("string 1300\n", ""), "gap.card: "),
+    ("\u{feff}" + gap_card, "gap.card:1: column 1 isn't printable ASCII\n"),
+    (gap_card_with(3, " spin 10"), "gap.card:3: "),
   )
   with_gap_card(() => {
     write_file("gap.card", contents)

@@ -21,6 +21,10 @@ test "the order of the settings, blank lines and Windows line endings make no di
   expect parse(same) == parse(gap_card)
 }
 
+test "spaces may follow the word card" {
+  expect parse(gap_card_with(6, "card  ")) == parse(gap_card)
+}
+
 test "the hint is optional" {
   expect parse(gap_card_with(2, each("", "hint", "hint "))).hint == ""
 }

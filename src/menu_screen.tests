@@ -1,6 +1,7 @@
 // What the menu shows, and how a card is chosen from it.
 import server/scenarios
 import ./keyboard { at_menu, down_arrow, enter, up_arrow }
+import ./samples { gap_game }
 import ./sittings { flight_files, sit_down, with_gap_card, write_copies }
 
 test "the toy on the menu shows the bird, then the cage, then both" {
@@ -21,6 +22,18 @@ test "the menu goes round the cards, and Enter starts the chosen one" {
 test "Space starts a card too" {
   var player = at_menu()
   expect player.press(" ").contains("Spin faster with X") and player.state.mode is :ready
+}
+
+// How each of the list's six lines begins: with its arrow, if it has one, and its card's number.
+fn list_margin(screen: Str) -> List<Text> {
+  screen.lines()[16..22].map(line => line.cut('.').0.words().list().join(" "))
+}
+
+test "the list has an arrow at an end that has more cards beyond it" {
+  var player = at_menu(gap_game()), without_mine = at_menu()
+  expect list_margin(player.screen()) == ["↑ 2", "3", "4", "5", "6", "7"]
+  expect list_margin(player.press(down_arrow)) == ["1", "2", "3", "4", "5", "↓ 6"]
+  expect list_margin(without_mine.press(each("", up_arrow))) == ["1", "2", "3", "4", "5", "6"]
 }
 
 test "a card of my own is a draft until it's won, and then Enter leads to the menu" with scenarios {

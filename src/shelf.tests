@@ -1,4 +1,5 @@
 // Loading and saving the flights of my own cards, with the real main on a simulated disk.
+import codec
 import random
 import sim
 import server/scenarios {
@@ -57,6 +58,17 @@ test "a card and its flight can be given to a friend" {
     write_file("friend/gift.card", gap_card)
     write_file("friend/gift.card.flight", saved_flight())
     expect rating_at_next_start("friend/gift.card") == "★★★"
+  })
+}
+
+test "the quick flight is saved as the same 14 bytes as ever, and those load" {
+  known = codec.from_hex("8134076161c177bdc1aa79c00655") else panic("it isn't hex")
+  with_gap_card(() => {
+    write_file("old.card", gap_card)
+    write_file("old.card.flight", known)
+    expect rating_at_next_start("old.card") == "★★★"
+    _ = after_saving()
+    expect saved_flight() == known
   })
 }
 
@@ -125,6 +137,18 @@ test "a quicker win replaces a slower one" {
     expect rating_at_next_start() == "★★☆"
     _ = sitting.cross()
     expect sitting.choice(enter) == "7. The Gap ★★★" and rating_at_next_start() == "★★★"
+  })
+}
+
+test "a file that's named twice is two cards, which share its flight from the next start" {
+  with_gap_card(() => {
+    var sitting = sit_down("gap.card gap.card")
+    _ = sitting.cross()
+    expect sitting.choice("m") == "7. The Gap ★★★"
+    expect sitting.choice(down_arrow) == "8. The Gap draft"
+
+    var next = sit_down("gap.card gap.card")
+    expect next.choice() == "7. The Gap ★★★" and next.choice(down_arrow) == "8. The Gap ★★★"
   })
 }
 
@@ -198,6 +222,23 @@ test "a save doesn't follow a link" {
   })
 }
 
+test "a flight behind a link is loaded, and only a win that beats it brings the notice" {
+  with_gap_card(() => {
+    write_file("kept", bytes.encode(slow_flight))
+    main_host().run_function(() => file_details.make_symlink("kept", "gap.card.flight"))
+    var sitting = sit_down()
+    expect sitting.choice() == "7. The Gap ★★☆"
+    slower = sitting.cross(16)
+    expect slower.contains("★★☆  Every seed") and not slower.contains(not_saved)
+    _ = sitting.press(enter)
+    expect sitting.cross().contains("{not_saved}: its name is taken by a folder or a link.")
+
+    link = main_host().run_function(() => file_details.metadata("gap.card.flight", false))
+    expect link?.kind == :link and read_file_bytes("kept") == bytes.encode(slow_flight)
+    expect main_host().run_function(() => io.read("gap.card.flight")) == bytes.encode(slow_flight)
+  })
+}
+
 // When the card's file has been edited
 
 test "a win on the card as it was doesn't cost me the flight for the card as it is" {
@@ -245,6 +286,20 @@ test "a win after a typo is mended saves the better flight that the typo held ba
     won = sitting.press(right_arrow, 4s)
     expect won.contains("★★☆  Every seed is gathered.") and not won.contains(not_saved)
     expect saved_flight() == bytes.encode(quick_flight) and rating_at_next_start() == "★★★"
+  })
+}
+
+test "while a typo holds my best flight back, a slower win brings the notice too, until R" {
+  with_gap_card(() => {
+    write_file(flight_file, bytes.encode(slow_flight))
+    var sitting = sit_down()
+    upset_card(:typo)
+    expect sitting.cross().contains(no_card_notice)
+    _ = sitting.press(enter)
+    slower = sitting.cross(16)
+    expect slower.contains("★★☆  Every seed") and slower.contains(no_card_notice)
+    expect saved_flight() == bytes.encode(slow_flight)
+    expect not sitting.press("r").contains(not_saved)
   })
 }
 
@@ -341,6 +396,7 @@ test "a slower win doesn't replace a flight that another copy of the game has sa
     screen = slower.cross(10)
     expect screen.contains("★★☆  Every seed") and not screen.contains(not_saved)
     expect saved_flight() == bytes.encode(quick_flight)
+    expect slower.choice(enter) == "7. The Gap ★★☆" and rating_at_next_start() == "★★★"
   })
 }
 
