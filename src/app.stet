@@ -12,9 +12,38 @@ pub type Mode = choosing | ready | playing | paused(has_begun: Bool)
 
 pub spec fn is_under_way(mode: Mode) -> Bool { mode is :playing | :paused(true) }
 
-// The player's moves are recorded as they're made, and a replay makes those of a card's best
-// flight.
-type Pilot = player(Flight) | replay(Frozen<Flight>)
+// Who flies the round. The player's moves are recorded as they're made, and a replay makes those of
+// a card's best flight. The ghost keeps flying while it's hidden, so that it can be shown at any
+// frame.
+type Pilot = player(flight: Flight, ghost: Ghost?) | replay(Frozen<Flight>)
+
+fn Pilot.ghost(self) -> read Ghost? {
+  if self is :player(_, some(ghost)) { ghost } else { none }
+}
+
+fn Pilot.without_ghost(self) -> Pilot {
+  if self is :player(flight, _) { :player(flight, none) } else { self }
+}
+
+fn Pilot.play_frame(edit self, edit game: Round) {
+  match edit self {
+    :replay(flight) => flight.value.play_frame(edit game)
+    :player(_, ghost) => {
+      game.advance()
+      if edit ghost is some(rival) { rival.advance() }
+    }
+  }
+}
+
+// It has played no frame yet, and its ghost or its replay is of this card's best flight.
+spec fn Pilot.is_about_to_fly(self, entry: Entry) -> Bool {
+  match self {
+    :player(flight, ghost) => flight.moves.is_empty()
+      and identical(ghost?.flight, entry.best?.flight)
+      and if ghost is some(rival) { rival.is_at(entry.level.value, 0) }
+    :replay(flight) => entry.best is some(win) and identical(win.flight, flight)
+  }
+}
 
 // What has become of the flight, once a card of the player's own has been won.
 pub type Saving = settled | due | failed(reason: Text)
@@ -26,9 +55,7 @@ pub type App {
   pub readonly game: Round,
   pub readonly mode: Mode,
   pub readonly saving: Saving = :settled,
-  pilot: Pilot = :player(Flight.new()),
-  // The ghost keeps flying while it's hidden, so that it can be shown at any frame.
-  ghost: Ghost? = none,
+  pilot: Pilot = :player(Flight.new(), none),
   wants_ghost: Bool = false,
 }
   // The round in sight is on the card that's named above it, and that gets its stars.
@@ -37,42 +64,42 @@ pub type App {
     or identical(@game.scene.card.value, @cards[@level_index].level.layout.card)
   // **A round waits for the first move,** just as its card lays it out.
   claim if @mode is :ready | :paused(false) { @cards[@level_index].level.value.is_at_start(@game) }
-  claim every method except [make_move, watch, start_over] {
+  claim every pub method except [make_move, watch, start_over] {
     if is_under_way(@mode) { is_under_way(old @mode) }
   }
-  claim every method except [open_menu, start_round, go_on, start_over] {
+  claim every pub method except [open_menu, start_round, go_on, start_over] {
     if is_under_way(old @mode) { is_under_way(@mode) }
   }
   // **Only a move or the pause key sets the toy going,** unless it's to show a flight.
-  claim every method except [make_move, toggle_pause, watch, start_over] {
+  claim every pub method except [make_move, toggle_pause, watch, start_over] {
     if @mode is :playing { old @mode is :playing }
   }
   // **Only a frame moves a round on.** The other exceptions begin a new one.
-  claim every method except [advance, start_round, go_on, watch, start_over] {
+  claim every pub method except [advance, start_round, go_on, watch, start_over] {
     is_same_moment(old @game, @game)
   }
   // **The round that I fly is the one that its flight replays,** and so is the one that I watch.
   claim @mode is :choosing or match @pilot {
-    :player(flight) => flight.is_record_of(@cards[@level_index].level.value, @game)
+    :player(flight, _) => flight.is_record_of(@cards[@level_index].level.value, @game)
     :replay(flight) => @cards[@level_index].is_showing(flight.value, @game)
   }
   // **The ghost has flown just as many frames as I have,** whether it's shown or not.
-  claim if @mode is not :choosing and @ghost is some(ghost) {
-    @pilot is :player(_) and ghost.is_at(@cards[@level_index].level.value, @game.scene.frame)
+  claim if @mode is not :choosing and @pilot.ghost() is some(ghost) {
+    ghost.is_at(@cards[@level_index].level.value, @game.scene.frame)
   }
   // **It flies the flight that the card had when my round began.**
-  claim if @mode is not :choosing and @pilot is :player(_) and @game.outcome() != :won {
-    identical(@ghost?.flight, @cards[@level_index].best?.flight)
+  claim if @mode is not :choosing and @pilot is :player(_, _) and @game.outcome() != :won {
+    identical(@pilot.ghost()?.flight, @cards[@level_index].best?.flight)
   }
-  claim every method except [start_round, go_on, watch, start_over] {
-    identical(@ghost?.flight, (old @ghost)?.flight)
+  claim every pub method except [start_round, go_on, watch, start_over] {
+    identical(@pilot.ghost()?.flight, (old @pilot).ghost()?.flight)
   }
   // **Only its key shows or hides it.**
-  claim every method except [toggle_ghost] { @wants_ghost == old @wants_ghost }
+  claim every pub method except [toggle_ghost] { @wants_ghost == old @wants_ghost }
   // **No card loses its flight,** except to a better one, and only a frame of my own can bring
   // that.
-  claim every method except [advance] { identical(@cards, old @cards) }
-  claim every method except [advance] {
+  claim every pub method except [advance] { identical(@cards, old @cards) }
+  claim every pub method except [advance] {
     if @saving is :due { old @saving is :due }
   }
 
@@ -110,12 +137,9 @@ pub fn App.choose(edit self, offset: Int) {
 pub fn App.start_round(edit self) {
   claim @mode is :ready and @level_index == old @level_index
 
-  @game = @level().start()
-  @mode = :ready
-  @pilot = :player(Flight.new())
   entry = @cards[@level_index]
-  @ghost = entry.best.map(win => Ghost.new(win.flight, entry.level.value))
-  @saving = :settled
+  ghost = entry.best.map(win => Ghost.new(win.flight, entry.level.value))
+  @begin_round(:player(Flight.new(), ghost))
 }
 
 // Shows the chosen card's flight from its start, if it has one.
@@ -127,10 +151,16 @@ pub fn App.watch(edit self) {
   }
 
   win = @cards[@level_index].best else return
+  @begin_round(:replay(win.flight))
+}
+
+// The player's round waits for the first move, but a replay starts at once.
+fn App.begin_round(edit self, take pilot: Pilot) {
+  proved require pilot.is_about_to_fly(@cards[@level_index])
+
   @game = @level().start()
-  @mode = :playing
-  @pilot = :replay(win.flight)
-  @ghost = none
+  @mode = if pilot is :replay(_) { :playing } else { :ready }
+  @pilot = pilot
   @saving = :settled
 }
 
@@ -142,12 +172,13 @@ pub fn App.is_in_mid_flight(self) -> Bool {
 }
 
 // Whether there's a round in sight with a flight to race, even if its ghost is hidden or has gone.
-pub fn App.has_ghost(self) -> Bool { @mode is not :choosing and @ghost is not none }
+pub fn App.has_ghost(self) -> Bool { @mode is not :choosing and @pilot.ghost() is not none }
 
 pub fn App.toggle_ghost(edit self) {
   // **It isn't a move,** and changes nothing but my choice.
   claim identical(self, App { ..old self, wants_ghost: @wants_ghost })
-  claim (@wants_ghost != old @wants_ghost) == (@mode is not :choosing and @ghost is not none)
+  claim (@wants_ghost != old @wants_ghost)
+    == (@mode is not :choosing and @pilot.ghost() is not none)
 
   if @has_ghost() { @wants_ghost = not @wants_ghost }
 }
@@ -155,7 +186,7 @@ pub fn App.toggle_ghost(edit self) {
 pub fn App.ghost_in_sight(self) -> Bird? {
   // **It's just where its flight's bird was,** and shows unless it's hidden or its flight has
   // ended.
-  claim if @mode is not :choosing and @wants_ghost and @ghost is some(ghost) {
+  claim if @mode is not :choosing and @wants_ghost and @pilot.ghost() is some(ghost) {
     match result {
       some(flier) => ghost.flight.value.round_at(@level(), @game.scene.frame) is some(shown)
         and shown.scene.frame == @game.scene.frame
@@ -168,7 +199,7 @@ pub fn App.ghost_in_sight(self) -> Bird? {
     result is none
   }
 
-  if @has_ghost() and @wants_ghost { (try @ghost).flier() } else { none }
+  if @has_ghost() and @wants_ghost { (try @pilot.ghost()).flier() } else { none }
 }
 
 pub fn App.start_over(edit self) {
@@ -215,7 +246,7 @@ pub fn App.make_move(edit self, move: Move) {
   }
 
   if @mode is :choosing or @game.outcome() is not none { return }
-  if edit @pilot is :player(flight) {
+  if edit @pilot is :player(flight, _) {
     spec before = flight
     flight.record(@game.scene.frame, move)
 
@@ -265,7 +296,8 @@ pub fn App.advance(edit self) {
     identical(self, old self)
   }
 
-  claim @mode == old @mode and @level_index == old @level_index and identical(@pilot, old @pilot)
+  claim @mode == old @mode and @level_index == old @level_index
+  claim identical(@pilot.without_ghost(), (old @pilot).without_ghost())
 
   // **Watching keeps and saves nothing.**
   claim if @is_watching() { identical(@cards, old @cards) and @saving == old @saving }
@@ -283,16 +315,18 @@ pub fn App.advance(edit self) {
   }
 
   if @mode is not :playing or @game.outcome() is not none { return }
-  match @pilot {
-    :replay(flight) => flight.value.play_frame(edit @game)
-    :player(flight) => {
-      @game.advance()
-      if edit @ghost is some(ghost) { ghost.advance() }
-      if @game.outcome() != :won { return }
-      @cards[@level_index].offer(flight)
-      if @level_index >= deck.levels.size { @saving = :due }
-    }
-  }
+  @pilot.play_frame(edit @game)
+  if @game.outcome() == :won { @keep_win() }
+}
+
+// Offers the player's flight to its card, and asks for a save if the card is the player's own.
+fn App.keep_win(edit self) {
+  proved require @mode is :playing and @game.outcome() == :won
+  proved require if @pilot is :player(flight, _) { flight.wins(@level(), @game.twists) }
+
+  :player(flight, _) = @pilot else return
+  @cards[@level_index].offer(flight)
+  if @level_index >= deck.levels.size { @saving = :due }
 }
 
 pub fn App.finish_saving(edit self, failure: Text?) {
@@ -324,7 +358,7 @@ pub fn ghost_is_harmless(take one: App, take other: App, move: Move?) -> ProofOn
 
 spec fn is_same_but_for_ghost(one: App, other: App) -> Bool {
   identical(one.game, other.game)
-    and identical(one.pilot, other.pilot)
+    and identical(one.pilot.without_ghost(), other.pilot.without_ghost())
     and identical(one.cards, other.cards)
     and one.level_index == other.level_index
     and one.mode == other.mode

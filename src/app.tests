@@ -72,7 +72,7 @@ test "a flight replays frame for frame, whatever pauses were taken" (
   state.start_round()
   for event in events { flown.append(undergo(edit state, event)) }
 
-  :player(flight) = state.pilot else panic("it's watching")
+  :player(flight, _) = state.pilot else panic("it's watching")
   var replayed = state.level().start()
   for game in flown {
     flight.play_frame(edit replayed)
@@ -103,12 +103,12 @@ test "the ghost is where W has the bird, and my round goes as it does without on
   for event in [RaceEvent.retry] + events {
     undergo_in_race(edit racing, event)
     undergo_in_race(edit alone, event)
-    alone.ghost = none
+    alone.pilot = alone.pilot.without_ghost()
     if event is :retry { path = watched_path(racing) }
     if event is :ghost_key { is_on = not is_on }
     expect racing.ghost_in_sight().map(ghost => ghost.cell())
       == if is_on { path.get(racing.game.scene.frame) } else { none }
-    expect App { ..racing, ghost: none, wants_ghost: false } == alone
+    expect App { ..racing, pilot: racing.pilot.without_ghost(), wants_ghost: false } == alone
   }
 }
 
