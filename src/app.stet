@@ -45,8 +45,9 @@ spec fn Pilot.is_about_to_fly(self, entry: Entry) -> Bool {
   }
 }
 
-// What has become of the flight, once a card of the player's own has been won.
-pub type Saving = settled | due | failed(reason: Text)
+// What has become of the flight, once a card of the player's own has been won. `own_index` says
+// which of those it is.
+pub type Saving = settled | due(own_index: Size) | failed(reason: Text)
 
 pub type App {
   // The six, and then the player's own.
@@ -100,7 +101,7 @@ pub type App {
   // that.
   claim every pub method except [advance] { identical(@cards, old @cards) }
   claim every pub method except [advance] {
-    if @saving is :due { old @saving is :due }
+    if @saving is :due(_) { @saving == old @saving }
   }
 
 pub fn App.new(own_cards: [Entry] = []) -> App {
@@ -116,9 +117,12 @@ pub fn App.new(own_cards: [Entry] = []) -> App {
 
 pub fn App.level(self) -> read Level { @cards[@level_index].level.value }
 
+// Where a card of the menu is among the player's own, or none if it's one of the six.
+fn own_index(index: Size) -> Size? { Size.of(index - deck.levels.size) }
+
 // The six are known to be winnable, but a card of the player's own has to be won first.
 pub fn App.is_draft(self, index: Size) -> Bool {
-  index >= deck.levels.size and @cards[index].best is none
+  own_index(index) is not none and @cards[index].best is none
 }
 
 pub fn App.open_menu(edit self) {
@@ -212,7 +216,8 @@ pub fn App.start_over(edit self) {
 
 // Whether it's the last of the six, or the last of the player's own.
 pub fn App.is_last_card(self) -> Bool {
-  @level_index == deck.levels.size - 1 or @level_index == @cards.size - 1
+  next = @level_index + 1
+  own_index(next) == 0 or next == @cards.size
 }
 
 // Once a round is over, goes on to the next card, or to another try at this one.
@@ -311,7 +316,7 @@ pub fn App.advance(edit self) {
   claim if (old @game).outcome() is none and @game.outcome() == :won and not @is_watching() {
     @cards[@level_index].best is some(win)
       and win.twists >= @game.twists
-      and if @level_index >= 6 { @saving is :due }
+      and if @level_index >= 6 { @saving == :due(@level_index - 6) }
   }
 
   if @mode is not :playing or @game.outcome() is not none { return }
@@ -326,7 +331,7 @@ fn App.keep_win(edit self) {
 
   :player(flight, _) = @pilot else return
   @cards[@level_index].offer(flight)
-  if @level_index >= deck.levels.size { @saving = :due }
+  if own_index(@level_index) is some(index) { @saving = :due(index) }
 }
 
 pub fn App.finish_saving(edit self, failure: Text?) {

@@ -50,8 +50,7 @@ fn run_on_screen(edit state: App, card_paths: [Path]) -> ui.Ending {
 
 // This runs in the same event as the winning frame, so no key, not even Q, can come first.
 fn save_if_due(edit state: App, card_paths: [Path]) {
-  if state.saving is not :due { return }
-  own_index = state.level_index - deck.levels.size
+  :due(own_index) = state.saving else return
   failure = shelf.save_flight(card_paths, own_index, state.cards[state.level_index])
   state.finish_saving(failure)
 }
