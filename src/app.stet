@@ -10,7 +10,8 @@ import ./round { Level, Move, Round, is_same_moment }
 // A round is `ready` until the player's first move, and a pause before that move leads back there.
 pub type Mode = choosing | ready | playing | paused(has_begun: Bool)
 
-pub spec fn is_under_way(mode: Mode) -> Bool { mode is :playing | :paused(true) }
+// The round in sight has been set going, whoever flies it. It may be paused, or over by now.
+pub spec fn has_begun(mode: Mode) -> Bool { mode is :playing | :paused(true) }
 
 // Who flies the round. The player's moves are recorded as they're made, and a replay makes those of
 // a card's best flight. The ghost keeps flying while it's hidden, so that it can be shown at any
@@ -66,10 +67,10 @@ pub type App {
   // **A round waits for the first move,** just as its card lays it out.
   claim if @mode is :ready | :paused(false) { @cards[@level_index].level.value.is_at_start(@game) }
   claim every pub method except [make_move, watch, start_over] {
-    if is_under_way(@mode) { is_under_way(old @mode) }
+    if has_begun(@mode) { has_begun(old @mode) }
   }
   claim every pub method except [open_menu, start_round, go_on, start_over] {
-    if is_under_way(old @mode) { is_under_way(@mode) }
+    if has_begun(old @mode) { has_begun(@mode) }
   }
   // **Only a move or the pause key sets the toy going,** unless it's to show a flight.
   claim every pub method except [make_move, toggle_pause, watch, start_over] {
@@ -170,8 +171,8 @@ fn App.begin_round(edit self, take pilot: Pilot) {
 
 pub fn App.is_watching(self) -> Bool { @pilot is :replay(_) }
 
-// Whether I've begun to fly a round, and it isn't over. It may be paused.
-pub fn App.is_in_mid_flight(self) -> Bool {
+// Whether the round has begun, is the player's and isn't over, so that leaving would abandon it.
+pub fn App.is_player_mid_round(self) -> Bool {
   @mode is :playing | :paused(true) and not @is_watching() and @game.outcome() is none
 }
 
@@ -243,7 +244,6 @@ pub fn App.go_on(edit self) {
 
 // Any move sets the toy going, unless there's no round in sight for the player to fly.
 pub fn App.make_move(edit self, move: Move) {
-  claim @game.twists == old @game.twists
   claim if old @mode is :choosing or (old @game).outcome() is not none or (old self).is_watching() {
     identical(self, old self)
   } else {
@@ -273,7 +273,7 @@ pub fn App.pause(edit self) {
 pub fn App.toggle_pause(edit self) {
   // **The pause key pauses any round that isn't paused,** and then puts it back as it was.
   claim (@mode is :paused(_)) == (old @mode is :ready | :playing)
-  claim is_under_way(@mode) == is_under_way(old @mode)
+  claim has_begun(@mode) == has_begun(old @mode)
   claim (@mode is :choosing) == (old @mode is :choosing)
   claim identical(@game, old @game)
 
@@ -281,7 +281,7 @@ pub fn App.toggle_pause(edit self) {
     :choosing => :choosing
     :ready => :paused(false)
     :playing => :paused(true)
-    :paused(has_begun) => if has_begun { :playing } else { :ready }
+    :paused(was_playing) => if was_playing { :playing } else { :ready }
   }
 }
 

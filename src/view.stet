@@ -22,14 +22,14 @@ pub fn show(edit state: App, columns: Int, rows: Int, lag: Lag) {
 
   // **Only M or R abandons a round that I'm flying.** These are App's three ways to leave one.
   claim before App.open_menu(game) {
-    not game.is_in_mid_flight() or is_letter_pressed('m') returned true
+    not game.is_player_mid_round() or is_letter_pressed('m') returned true
   }
 
   claim before App.start_round(game) {
-    not game.is_in_mid_flight() or is_letter_pressed('r') returned true
+    not game.is_player_mid_round() or is_letter_pressed('r') returned true
   }
 
-  claim before App.watch(game) { not game.is_in_mid_flight() }
+  claim before App.watch(game) { not game.is_player_mid_round() }
 
   if is_letter_pressed('q') { ui.quit() }
 
@@ -83,7 +83,7 @@ fn play(edit state: App, is_behind: Bool) {
 
   // An arrow begins with the same byte, and is read as Escape if the rest of it is late.
   if ui.is_pressed(:escape) {
-    if state.is_in_mid_flight() { state.pause() } else { state.open_menu() }
+    if state.is_player_mid_round() { state.pause() } else { state.open_menu() }
   }
 
   if ui.is_pressed(:enter) { state.go_on() }
