@@ -15,9 +15,9 @@ const time_to_wait = 2s
 // There's a line for each bad file.
 pub data BadCards { reports: List<Text> }
 
-pub fn load(cards: [Path]) -> List<Entry> {
+pub fn load(card_paths: [Path]) -> List<Entry> {
   var loaded = List<Entry>(), reports = List<Text>()
-  for path in cards {
+  for path in card_paths {
     level = card_file.parse(io.read(path)) catch e {
       reports.push(match e {
         io.Error(error) => error.unquoted()
@@ -55,14 +55,29 @@ table Refusal | reason: Str {
   no_drawing  | "the card's file can't be read as a card"
 }
 
-// Saves the best flight of one of the cards. Returns the reason if it can't.
-pub fn save_flight(cards: [Path], index: Size, entry: Entry) -> Text? {
-  claim before io.update(path: updated) { identical(updated, flight_path(cards[index])) }
+// Saves the best flight of one of the cards, unless the one on disk is as good. Returns the reason
+// if it can't.
+pub fn save_flight(card_paths: [Path], index: Size, entry: Entry) -> Text? {
+  claim before io.update(path: updated) { identical(updated, flight_path(card_paths[index])) }
 
   win = entry.best else panic("a round that was won replays as a win")
+  flight = win.flight.value
+  as_played = entry.level.value
+  card_path = card_paths[index]
+  path = flight_path(card_path)
 
   // A signal that arrives now mustn't cancel the save.
-  as_cleanup(() => save_unless_beaten(cards, index, win.flight.value, entry.level.value)) catch e {
+  as_cleanup(() => {
+    // With nothing to write, it doesn't matter whether the name or its folder can be written to.
+    if read_flight(card_path) is some(saved) and saved.is_as_good_as(flight, as_played) { return }
+    check_name_is_free(path, card_paths)
+
+    // Another copy of the game may be saving too, so the choice is made in the update's own turn.
+    io.update(path, wait: time_to_wait, found => {
+      contents = found else return bytes.encode(flight)
+      next_contents(contents, flight, as_played, as_now_drawn: read_level(card_path))
+    })
+  }) catch e {
     return match e {
       Refusal(refusal) => refusal.reason
       io.Error(error) => "{error.reason}"
@@ -72,54 +87,52 @@ pub fn save_flight(cards: [Path], index: Size, entry: Entry) -> Text? {
   none
 }
 
-fn save_unless_beaten(cards: [Path], index: Size, flight: Flight, level: Level) {
-  // With nothing to write, it doesn't matter whether the folder can be written to.
-  if read_flight(cards[index]) is some(saved) and saved.is_as_good_as(flight, level) { return }
-
+// Refuses a flight's name that's in use for something else, whatever that holds.
+fn check_name_is_free(path: Path, card_paths: [Path]) {
   // A link that came with a friend's card could lead to any file.
-  path = flight_path(cards[index])
   if file_details.metadata(path, false) is some(found) and found.kind is not :file {
     fail Refusal.not_a_file
   }
 
-  for card_path in cards {
+  // A card of this game may be half edited by now, so that its contents wouldn't give it away.
+  for card_path in card_paths {
     if io.is_same_file(path, card_path) { fail Refusal.is_a_card }
   }
+}
 
-  // Another copy of the game may be saving too, so the choice is made in the update's own turn.
-  io.update(path, wait: time_to_wait, found => {
-    contents = found else return bytes.encode(flight)
-    next_contents(contents, flight, level, read_level(cards[index]))
-  })
+// Decides what a flight's file is to hold once `flight` has won the card `as_played`. The card's
+// file may have been edited since the game started, and `as_now_drawn` is what it has now. If
+// that's none, there's no telling what the saved flight wins.
+fn next_contents(
+  contents: [u8],
+  flight: Flight,
+  as_played: Level,
+  as_now_drawn: Level?,
+) -> List<u8> {
+  // **A flight is only replaced by one that's known to beat it,** on both drawings.
+  claim if succeeds and result != contents and bytes.try_decode<Flight>(contents) is some(saved) {
+    flight.beats(saved, as_played)
+      and as_now_drawn is some(now_drawn)
+      and flight.beats(saved, now_drawn)
+  }
+
+  // **No better win is left unsaved without a refusal.**
+  claim if succeeds {
+    bytes.try_decode<Flight>(result) is some(kept)
+      and (kept == flight or (result == contents and not flight.beats(kept, as_played)))
+  }
+
+  // A card that this game wasn't started with can only be known by its contents.
+  if to_level(contents) is not none { fail Refusal.is_a_card }
+  saved = bytes.try_decode<Flight>(contents) else return bytes.encode(flight)
+  if saved.is_as_good_as(flight, as_played) { return contents }
+  now_drawn = as_now_drawn else fail Refusal.no_drawing
+  if saved.is_as_good_as(flight, now_drawn) { fail Refusal.redrawn }
+  bytes.encode(flight)
 }
 
 fn read_level(card_path: Path) -> Level? { to_level(try read_if_possible(card_path)) }
 
 fn to_level(contents: [u8]) -> Level? {
   card_file.parse(contents) catch _ { none }
-}
-
-// What a flight's file is to hold once `flight` has won `level`. `drawn` is the card as its file
-// has it now, which may have been edited since the game started. If that's none, there's no telling
-// what the saved flight wins.
-fn next_contents(contents: [u8], flight: Flight, level: Level, drawn: Level?) -> List<u8> {
-  // **A flight is only replaced by one that's known to beat it,** on both drawings.
-  claim if succeeds and result != contents and bytes.try_decode<Flight>(contents) is some(saved) {
-    flight.beats(saved, level) and drawn is some(current) and flight.beats(saved, current)
-  }
-
-  // **No better win is left unsaved without a refusal.**
-  claim if succeeds {
-    bytes.try_decode<Flight>(result) is some(kept)
-      and (kept == flight or (result == contents and not flight.beats(kept, level)))
-  }
-
-  if to_level(contents) is not none { fail Refusal.is_a_card }
-  if bytes.try_decode<Flight>(contents) is some(saved) {
-    if saved.is_as_good_as(flight, level) { return contents }
-    current = drawn else fail Refusal.no_drawing
-    if saved.is_as_good_as(flight, current) { fail Refusal.redrawn }
-  }
-
-  bytes.encode(flight)
 }
