@@ -63,7 +63,7 @@ pub type App {
   // The round in sight is on the card that's named above it, and that gets its stars.
   claim @level_index < @cards.size
   claim @mode is :choosing
-    or identical(@game.scene.card.value, @cards[@level_index].level.layout.card)
+    or identical(@game.scene.pictures.value, @cards[@level_index].level.layout.pictures)
   // **A round waits for the first move,** just as its card lays it out.
   claim if @mode is :ready | :paused(false) { @cards[@level_index].level.value.is_at_start(@game) }
   claim every pub method except [make_move, watch, start_over] {

@@ -1,7 +1,7 @@
 // How the bird moves through the solid scene.
-import ./card
 import ./eye { Eye, Look }
 import ./grid { Cell, Direction, are_adjacent, rows }
+import ./pictures
 
 // A perch gives them all back, unless it's about to vanish. Without that exception, hopping between
 // passing twigs at the slowest spin would beat every bridge.
@@ -77,7 +77,7 @@ pub fn Bird.fly(edit self, before: Eye, now: Eye) -> Mishap? {
   if now.is_solid(@cell()) and not @escape(before, now) { return :caged }
 
   // It goes sideways once in a turn, and so keeps pace with the scenery.
-  if @is_moving and card.side_at(now.frame) is :garden { @move_forward(now) }
+  if @is_moving and pictures.side_at(now.frame) is :garden { @move_forward(now) }
   if drift(@arc) is some(direction) { _ = @step(direction, now) }
 
   @arc = min(@arc + 1, arc_end)

@@ -1,12 +1,12 @@
 import ./eye { Spin }
 import ./grid
-import ./samples { card_with }
+import ./samples { pictures_with }
 
 // A bird on a card, with no seeds or string.
 data Trial { scene: Eye, flier: Bird }
 
 fn start(corner: [Str], x: Int, y: Int, spin: Spin = 2) -> Trial {
-  Trial { scene: Eye.new(card_with(corner), spin), flier: Bird.new(Cell { x, y }) }
+  Trial { scene: Eye.new(pictures_with(corner), spin), flier: Bird.new(Cell { x, y }) }
 }
 
 // Stops at the first mishap.
@@ -104,8 +104,8 @@ test "against a wall, it slips past a thin bar, and is caged by a smeared one" {
 
 // Returns where the bird is pushed to, when this iron suddenly appears on and around it.
 fn caught_by_iron(corner: [Str], heading: Heading) -> (Int, Int) {
-  before = Eye.new(card_with([]), 2)
-  now = Eye.new(card_with(corner), 2)
+  before = Eye.new(pictures_with([]), 2)
+  now = Eye.new(pictures_with(corner), 2)
   var flier = Bird.new(Cell { x: 1, y: 1 })
   flier.obey(:head(heading))
   flier.obey(:stop)

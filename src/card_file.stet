@@ -1,7 +1,7 @@
 // Reads a card file, which has a few settings and then the drawing. README.md gives the format.
-import ./card { Side }
 import ./eye { Spin, max_spin, min_spin }
 import ./grid { Cell, columns, rows }
+import ./pictures { Side }
 import ./round { Level }
 import ./sketch { Flow, Stream, steps_per_revolution }
 

@@ -11,7 +11,8 @@ test "a file gives the card's settings, its nest and its seeds" {
   level = parse(gap_card)
   expect (level.name, level.hint, level.spin, level.twists) == ("The Gap", "Walk right.", 10, 1300)
   expect level.layout.nest == Cell { x: 2, y: 12 } and level.layout.seeds == [Cell { x: 20, y: 12 }]
-  expect samples.row_text(13, 18, cell => level.layout.card.shows(0, cell)) == "xxxxxxxx....xx..xx"
+  expect samples.row_text(13, 18, cell => level.layout.pictures.shows(0, cell))
+    == "xxxxxxxx....xx..xx"
 }
 
 test "the order of the settings, blank lines and Windows line endings make no difference" {
@@ -52,8 +53,8 @@ test "a mark may have a stream on each side, and * holds a seed too" {
   layout = parse(gap_card_with(2, streams).replace("@.", "@*")).layout
   cell = Cell { x: 3, y: 12 }
   expect layout.seeds == [cell, Cell { x: 20, y: 12 }]
-  expect layout.card.rhythm(:garden, cell) == card.Rhythm { start: 3, length: 1, period: 4 }
-  expect layout.card.rhythm(:cage, cell) == card.Rhythm { start: 11, length: 5, period: 12 }
+  expect layout.pictures.rhythm(:garden, cell) == pictures.Rhythm { start: 3, length: 1, period: 4 }
+  expect layout.pictures.rhythm(:cage, cell) == pictures.Rhythm { start: 11, length: 5, period: 12 }
 }
 
 test "a line with a mistake is named, with the reason" {

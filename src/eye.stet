@@ -1,6 +1,6 @@
 // What lingers in the eye, which is also what's solid.
-import ./card { Card, Side }
 import ./grid { Cell }
+import ./pictures { Pictures, Side }
 
 // A spin is measured by how many pictures it leaves in the eye. Even the slowest leaves one of each
 // side, so that things that stand still are always solid.
@@ -15,7 +15,7 @@ pub const warning_frames = 4
 // spin now and at each frame of the warning time. Those are settled, whatever the player does next,
 // which is how the eye knows exactly what's about to vanish.
 pub type Eye {
-  pub readonly card: Frozen<Card>,
+  pub readonly pictures: Frozen<Pictures>,
   pub readonly frame: Size,
   pub readonly spins: [Spin; warning_frames + 1],
 }
@@ -24,8 +24,8 @@ pub type Eye {
 // How a cell looks. `age` is how many frames ago it was last inked.
 pub type Look = clear | lasting(side: Side, age: Size) | vanishing
 
-pub fn Eye.new(take painted: Card, spin: Spin) -> Eye {
-  Eye { card: Frozen.of(painted), frame: 0, spins: [spin; warning_frames + 1] }
+pub fn Eye.new(take pictures: Pictures, spin: Spin) -> Eye {
+  Eye { pictures: Frozen.of(pictures), frame: 0, spins: [spin; warning_frames + 1] }
 }
 
 pub fn Eye.spin(self) -> Spin { @spins[0] }
@@ -48,14 +48,14 @@ pub fn Eye.advance(edit self, wanted: Spin) {
 pub spec fn is_next_frame(before: Eye, now: Eye, wanted: Spin) -> Bool {
   last_settled = before.spins[warning_frames]
   now.frame == before.frame + 1
-    and identical(now.card, before.card)
+    and identical(now.pictures, before.pictures)
     and every ahead in 0..warning_frames { now.spins[ahead] == before.spins[ahead + 1] }
     and now.spins[warning_frames] == last_settled + (wanted - last_settled).sign()
 }
 
 pub fn Eye.is_solid(self, cell: Cell) -> Bool {
   // **The solid scene is the union of the most recent frames,** as many as the spin says.
-  claim result == any age in 0..@spin() { @card.shows(@frame - age, cell) }
+  claim result == any age in 0..@spin() { @pictures.shows(@frame - age, cell) }
 
   @age_after(0, cell) is not none
 }
@@ -71,7 +71,7 @@ pub fn Eye.look(self, cell: Cell) -> Look {
     if @age_after(ahead, cell) is none { return :vanishing }
   }
 
-  :lasting(card.side_at(@frame - age), age)
+  :lasting(pictures.side_at(@frame - age), age)
 }
 
 // Returns the age of the newest picture with ink in this cell, among those that will be lingering
@@ -80,10 +80,10 @@ fn Eye.age_after(self, ahead: Size, cell: Cell) -> Size? {
   require ahead <= warning_frames
 
   claim (result is not none)
-    == any age in 0..@spins[ahead] { @card.shows(@frame + ahead - age, cell) }
+    == any age in 0..@spins[ahead] { @pictures.shows(@frame + ahead - age, cell) }
 
   for age in 0..@spins[ahead] {
-    if @card.shows(@frame + ahead - age, cell) { return age }
+    if @pictures.shows(@frame + ahead - age, cell) { return age }
   }
 
   none

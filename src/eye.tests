@@ -1,8 +1,8 @@
-import ./samples { card_with, row_text }
+import ./samples { pictures_with, row_text }
 
 fn solid_row(eye: Eye) -> Text { row_text(0, 12, cell => eye.is_solid(cell)) }
 
-fn twigs_at(spin: Spin) -> Eye { Eye.new(card_with([">>>>>>>>>>>>"]), spin) }
+fn twigs_at(spin: Spin) -> Eye { Eye.new(pictures_with([">>>>>>>>>>>>"]), spin) }
 
 test "a faster spin smears twigs into a bridge" {
   expect solid_row(twigs_at(2)) == "x....xx....x"
@@ -11,7 +11,7 @@ test "a faster spin smears twigs into a bridge" {
 }
 
 test "a faster spin smears bars into a wall" {
-  bars = card_with(["v"])
+  bars = pictures_with(["v"])
   var slow = Eye.new(bars, 8), fast = Eye.new(bars, 10), open_frames = 0
   for _ in 0..12 {
     slow.advance(8)
@@ -24,7 +24,7 @@ test "a faster spin smears bars into a wall" {
 }
 
 test "both sides linger at the slowest spin" {
-  var eye = Eye.new(card_with(["==..##"]), min_spin)
+  var eye = Eye.new(pictures_with(["==..##"]), min_spin)
   for _ in 0..4 {
     eye.advance(min_spin)
     expect solid_row(eye) == "xx..xx......"
@@ -32,16 +32,17 @@ test "both sides linger at the slowest spin" {
 }
 
 test "what's solid matches a stack of the last pictures" (first: Spin, wishes: List<Spin>) {
-  painted = card_with([">>>+<<}}}v=#"])
+  pictures = pictures_with([">>>+<<}}}v=#"])
   picture_count = Int(first)
-  var eye = Eye.new(painted, first)
+  var eye = Eye.new(pictures, first)
   var stack = List.filled_by(picture_count, at => at + 1 - picture_count)
   for wanted in wishes {
     eye.advance(wanted)
     stack.push(eye.frame)
     expect stack.size >= eye.spin()  // Otherwise a picture has come back.
     stack.remove_range(0, stack.size - eye.spin())
-    expect solid_row(eye) == row_text(0, 12, cell => stack.any(shown => painted.shows(shown, cell)))
+    expect solid_row(eye)
+      == row_text(0, 12, cell => stack.any(shown => pictures.shows(shown, cell)))
   }
 }
 
@@ -64,7 +65,7 @@ test "slowing down gives a bridge the whole warning before it breaks" {
 }
 
 test "a cell looks like the newest picture that inked it" {
-  eye = Eye.new(card_with(["=#."]), max_spin)
+  eye = Eye.new(pictures_with(["=#."]), max_spin)
   expect eye.look(Cell { x: 0, y: 0 }) == :lasting(:garden, 0)
   expect eye.look(Cell { x: 1, y: 0 }) == :lasting(:cage, 1)
   expect eye.look(Cell { x: 2, y: 0 }) == :clear

@@ -1,8 +1,8 @@
 // The first screen: the old toy, the rules in brief, and the cards to choose from.
 import extra/tui { Frame, Run, Style }
 import ./app { App }
-import ./card { Side }
 import ./lettering { faint, plain, put_centered, star_text, strong }
+import ./pictures { Side }
 import ./tiles
 
 const toy_top = 2

@@ -2,9 +2,9 @@
 // finds the card by its rim and reads the spin from the gauge, as a player does, and it shares
 // nothing with the code that works out or draws what's solid.
 import extra/tui { Color, Frame, Run, Style }
-import ./card { Card }
 import ./grid { Cell, columns, rows }
 import ./keyboard { Player }
+import ./pictures { Pictures }
 import ./round { Round, frame_time }
 
 const paper: Color = :numbered(233)
@@ -47,7 +47,7 @@ fn Onlooker.look(edit self) -> Text {
   frame_before = @player.state.game.scene.frame
   screen = @player.render()
   ghost = @ghost_path.get(@player.state.game.scene.frame)
-  sights = read_card(screen, @player.state.level().layout.card, @player.state.game, ghost)
+  sights = read_card(screen, @player.state.level().layout.pictures, @player.state.game, ghost)
   if @player.state.game.scene.frame == frame_before and @seen.last() is some(last) {
     expect sights == last
   } else {
@@ -77,12 +77,12 @@ fn halves_of(run: Run) -> List<Half> {
   run.text.char_list().map(glyph => Half { glyph, style: run.style })
 }
 
-fn read_card(screen: Frame, painted: Card, game: Round, ghost: Cell?) -> List<Sight> {
+fn read_card(screen: Frame, pictures: Pictures, game: Round, ghost: Cell?) -> List<Sight> {
   lines = screen.runs().map(runs => runs.flat_map(halves_of))
   rim_row = lines.find_where(line => line.any(half => half.glyph == '╭')) else panic("no rim")
   rim_column = lines[rim_row].find_where(half => half.glyph == '╭') else panic("no rim")
   spin = screen.text().count("▮")
-  pictures = List.filled_by(spin, age => game.scene.frame - age)
+  lingering = List.filled_by(spin, age => game.scene.frame - age)
 
   var sights = List<Sight>()
   for y in 0..rows {
@@ -92,7 +92,7 @@ fn read_card(screen: Frame, painted: Card, game: Round, ghost: Cell?) -> List<Si
       column = rim_column + 1 + 2 * x
       sight = read_tile(line[column], line[column + 1], cell, game, ghost)
       expect (cell, sight is not :clear)
-        == (cell, pictures.any(shown => painted.shows(shown, cell)))
+        == (cell, lingering.any(shown => pictures.shows(shown, cell)))
       sights.push(sight)
     }
   }

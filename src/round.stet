@@ -1,14 +1,15 @@
 // One go at a card: gather its seeds before the string unwinds.
 import ./bird { Bird, Command, Mishap, can_befall, has_entered_only_clear_cells }
-import ./card { Card }
 import ./eye { Eye, Spin, is_next_frame, max_spin, min_spin }
 import ./grid { Cell, are_adjacent }
+import ./pictures { Pictures }
 
 // Nothing is ever drawn on the nest, so the bird can always go back to it.
-pub data Layout { card: Card, nest: Cell, seeds: List<Cell> } where is_sheltered(card, nest)
+pub data Layout { pictures: Pictures, nest: Cell, seeds: List<Cell> }
+  where is_sheltered(pictures, nest)
 
-fn is_sheltered(painted: Card, cell: Cell) -> Bool {
-  painted.rhythm(:garden, cell).length == 0 and painted.rhythm(:cage, cell).length == 0
+fn is_sheltered(pictures: Pictures, cell: Cell) -> Bool {
+  pictures.rhythm(:garden, cell).length == 0 and pictures.rhythm(:cage, cell).length == 0
 }
 
 pub const frame_time = 100ms
@@ -38,7 +39,7 @@ pub type Round {
   pub readonly dial: Spin,
   pub readonly last_setback: Setback? = none,
 }
-  claim is_sheltered(@scene.card.value, @nest)
+  claim is_sheltered(@scene.pictures.value, @nest)
   // **The bird is never inside anything solid.**
   claim not @scene.is_solid(@flier.cell())
   claim if @last_setback is some(setback) { setback.frame <= @scene.frame }
@@ -59,7 +60,7 @@ pub fn Round.new(layout: Layout, spin: Spin, twists: Size) -> Round {
   claim is_start_of(result, layout, spin, twists)
 
   Round {
-    scene: Eye.new(layout.card, spin),
+    scene: Eye.new(layout.pictures, spin),
     flier: Bird.new(layout.nest),
     nest: layout.nest,
     seeds: layout.seeds,
@@ -69,7 +70,7 @@ pub fn Round.new(layout: Layout, spin: Spin, twists: Size) -> Round {
 }
 
 pub spec fn is_start_of(game: Round, layout: Layout, spin: Spin, twists: Size) -> Bool {
-  identical(game.scene.card.value, layout.card)
+  identical(game.scene.pictures.value, layout.pictures)
     and game.scene.frame == 0
     and every settled in game.scene.spins { settled == spin }
     and game.dial == spin

@@ -1,10 +1,10 @@
 // Small cards for tests, and games that have them.
 import ./app { App }
-import ./card { Card }
 import ./card_file
 import ./entries { Entry }
 import ./flights { Flight }
 import ./grid { Cell, columns, rows }
+import ./pictures { Pictures }
 import ./round { Layout, Move }
 import ./sketch { Stream }
 
@@ -27,10 +27,10 @@ pub fn layout_with(corner: [Str]) -> Layout {
 }
 
 // The same for lines that have no nest. It goes out of the way, at the end of the first one.
-pub fn card_with(corner: [Str]) -> Card {
+pub fn pictures_with(corner: [Str]) -> Pictures {
   var lines: List<Text> = [(corner.first() else "").pad_end(columns - 1, '.') + "@"]
   for y in 1..corner.size { lines.push(corner[y]) }
-  layout_with(lines).card
+  layout_with(lines).pictures
 }
 
 // A bird that walks right at once wins this card in frame 34.

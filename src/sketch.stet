@@ -5,8 +5,8 @@
 //
 // Any other character marks the path of the streams that name it, and * also puts a seed there.
 import math { tau }
-import ./card { Card, Rhythm, Scene, Side, always_inked, never_inked }
 import ./grid { Cell, columns, rows }
+import ./pictures { Pictures, Rhythm, Scene, Side, always_inked, never_inked }
 import ./round { Layout }
 
 // A wheel turns clockwise `around` its hub, in this many steps. Its period has to divide them.
@@ -27,15 +27,15 @@ pub fn to_layout(drawing: Str, streams: [Stream]) -> Layout {
   }
 
   blank: Scene = [[never_inked; columns]; rows]
-  var painted = Card { garden: blank, cage: blank }
+  var pictures = Pictures { garden: blank, cage: blank }
   for y in 0..rows {
     for x in 0..columns {
-      paint_mark(edit painted, Cell { x, y }, lines[y][x], streams)
+      paint_mark(edit pictures, Cell { x, y }, lines[y][x], streams)
     }
   }
 
   [nest] = cells_marked(lines, "@") else panic("a drawing has to have one nest")
-  Layout { card: painted, nest, seeds: cells_marked(lines, "o*") }
+  Layout { pictures: pictures, nest, seeds: cells_marked(lines, "o*") }
 }
 
 fn cells_marked(lines: [Str], marks: Str) -> List<Cell> {
@@ -49,25 +49,25 @@ fn cells_marked(lines: [Str], marks: Str) -> List<Cell> {
   cells
 }
 
-fn paint_mark(edit painted: Card, cell: Cell, mark: u8, streams: [Stream]) {
+fn paint_mark(edit pictures: Pictures, cell: Cell, mark: u8, streams: [Stream]) {
   match mark {
     '.' | '@' | 'o' => {}
-    '=' => paint(edit painted, :garden, cell, always_inked)
-    '#' => paint(edit painted, :cage, cell, always_inked)
+    '=' => paint(edit pictures, :garden, cell, always_inked)
+    '#' => paint(edit pictures, :cage, cell, always_inked)
     else => {
       passing = streams.filter(stream => stream.marks.bytes.has(mark))
       if passing.is_empty() { panic("no stream has the mark {Char(mark)}") }
       for stream in passing {
-        paint(edit painted, stream.side, cell, stream.rhythm_at(cell))
+        paint(edit pictures, stream.side, cell, stream.rhythm_at(cell))
       }
     }
   }
 }
 
-fn paint(edit painted: Card, side: Side, cell: Cell, rhythm: Rhythm) {
+fn paint(edit pictures: Pictures, side: Side, cell: Cell, rhythm: Rhythm) {
   match side {
-    :garden => painted.garden[cell.y][cell.x] = rhythm
-    :cage => painted.cage[cell.y][cell.x] = rhythm
+    :garden => pictures.garden[cell.y][cell.x] = rhythm
+    :cage => pictures.cage[cell.y][cell.x] = rhythm
   }
 }
 

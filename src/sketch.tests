@@ -1,8 +1,8 @@
-import ./samples { card_with, row_text }
+import ./samples { pictures_with, row_text }
 
 fn picture(line: Str, frame: Int) -> Text {
-  painted = card_with([line])
-  row_text(0, line.size, cell => painted.shows(frame, cell))
+  pictures = pictures_with([line])
+  row_text(0, line.size, cell => pictures.shows(frame, cell))
 }
 
 test "the card shows its two sides in turn" {
@@ -18,9 +18,9 @@ test "a stream moves one cell at each turn, the way that it flows" {
 }
 
 test "streams rise and fall" {
-  painted = card_with(["^v", "^v", "^v", "^v"])
-  expect painted.shows(6, Cell { x: 0, y: 3 }) and painted.shows(8, Cell { x: 0, y: 2 })
-  expect not painted.shows(3, Cell { x: 1, y: 2 }) and painted.shows(5, Cell { x: 1, y: 2 })
+  pictures = pictures_with(["^v", "^v", "^v", "^v"])
+  expect pictures.shows(6, Cell { x: 0, y: 3 }) and pictures.shows(8, Cell { x: 0, y: 2 })
+  expect not pictures.shows(3, Cell { x: 1, y: 2 }) and pictures.shows(5, Cell { x: 1, y: 2 })
 }
 
 test "a stream is only seen on its own path" { expect picture(">.....>.", 2) == "x.....x." }
@@ -38,9 +38,9 @@ test "a drawing places the nest and the seeds" {
 
 test "a wheel turns clockwise" {
   (turn, x, y) = each((0, 2, 1), (12, 1, 2), (24, 0, 1), (36, 1, 0))
-  painted = card_with(["www", "w.w", "www"])
+  pictures = pictures_with(["www", "w.w", "www"])
   for row in 0..3 {
-    expect row_text(row, 3, cell => painted.shows(2 * turn, cell))
+    expect row_text(row, 3, cell => pictures.shows(2 * turn, cell))
       == row_text(row, 3, cell => cell == Cell { x, y })
   }
 }

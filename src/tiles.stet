@@ -1,9 +1,9 @@
 // Draws the card. Each cell is a tile of two characters, which makes it about square.
 import extra/tui { Color, Frame, Run, Style }
 import ./bird { Bird, Heading }
-import ./card { Side, always_inked }
 import ./eye { Eye }
 import ./grid { Cell, columns, rows }
+import ./pictures { Side, always_inked }
 import ./round { Round }
 
 pub const width = 2 * columns
@@ -48,7 +48,7 @@ fn ink_at(scene: Eye, cell: Cell) -> Ink {
   match scene.look(cell) {
     :clear => Ink { fill: :air, style: Style { background: paper } }
     :vanishing => Ink { fill: :warning, style: warning_style }
-    :lasting(side, _) if scene.card.rhythm(side, cell) == always_inked => fixture_ink(side)
+    :lasting(side, _) if scene.pictures.rhythm(side, cell) == always_inked => fixture_ink(side)
     :lasting(side, age) => smear_ink(side, age / 2)
   }
 }

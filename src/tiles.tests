@@ -92,7 +92,7 @@ test "the screen shows the union of the last pictures, and warns before any of i
       halves = halves_on_screen(game)
       for at, half in halves {
         cell = Cell { x: at % 14, y: at / 14 }
-        is_solid = frames.any(frame => layout.card.shows(frame, cell))
+        is_solid = frames.any(frame => layout.pictures.shows(frame, cell))
         expect is_inked(half) == is_solid
         if is_solid { continue }
         for seen in earlier.last_items(warning_frames) {
@@ -119,7 +119,7 @@ fn solid_inks() -> List<Ink> {
   var inks = List<Ink>()
   for level in deck.levels {
     for spin in min_spin..=max_spin {
-      scene = Eye.new(level.layout.card, spin)
+      scene = Eye.new(level.layout.pictures, spin)
       for y in 0..rows {
         for x in 0..columns {
           if scene.is_solid(Cell { x, y }) { inks.push_unique(ink_at(scene, Cell { x, y })) }
