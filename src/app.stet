@@ -1,11 +1,12 @@
 // The game as a whole: which card is in the toy, whether it's being played, and the best results.
 import ./bird { Bird }
+import ./card { Card }
 import ./deck
 import ./entries { Entry, Stars, is_kept_or_beaten, stars_for_win }
 import ./eye { is_next_frame }
 import ./flights { Flight }
 import ./ghosts { Ghost }
-import ./round { Level, Move, Round, is_same_moment }
+import ./round { Move, Round, is_same_moment }
 
 // A round is `ready` until the player's first move, and a pause before that move leads back there.
 pub type Mode = choosing | ready | playing | paused(has_begun: Bool)
@@ -41,7 +42,7 @@ spec fn Pilot.is_about_to_fly(self, entry: Entry) -> Bool {
   match self {
     :player(flight, ghost) => flight.moves.is_empty()
       and identical(ghost?.flight, entry.best?.flight)
-      and if ghost is some(rival) { rival.is_at(entry.level.value, 0) }
+      and if ghost is some(rival) { rival.is_at(entry.card.value, 0) }
     :replay(flight) => entry.best is some(win) and identical(win.flight, flight)
   }
 }
@@ -51,9 +52,10 @@ spec fn Pilot.is_about_to_fly(self, entry: Entry) -> Bool {
 pub type Saving = settled | due(own_index: Size) | failed(reason: Text)
 
 pub type App {
-  // The six, and then the player's own.
-  pub readonly cards: List<Entry>,
-  pub readonly level_index: Size,
+  // The menu has an entry for each of the six cards, and then for each of the player's own.
+  pub readonly entries: List<Entry>,
+  // The index of the entry that's chosen in the menu, and whose card is played.
+  pub readonly chosen: Size,
   pub readonly game: Round,
   pub readonly mode: Mode,
   pub readonly saving: Saving = :settled,
@@ -61,11 +63,11 @@ pub type App {
   wants_ghost: Bool = false,
 }
   // The round in sight is on the card that's named above it, and that gets its stars.
-  claim @level_index < @cards.size
+  claim @chosen < @entries.size
   claim @mode is :choosing
-    or identical(@game.scene.pictures.value, @cards[@level_index].level.layout.pictures)
+    or identical(@game.scene.pictures.value, @entries[@chosen].card.layout.pictures)
   // **A round waits for the first move,** just as its card lays it out.
-  claim if @mode is :ready | :paused(false) { @cards[@level_index].level.value.is_at_start(@game) }
+  claim if @mode is :ready | :paused(false) { @entries[@chosen].card.value.is_at_start(@game) }
   claim every pub method except [make_move, watch, start_over] {
     if has_begun(@mode) { has_begun(old @mode) }
   }
@@ -82,16 +84,16 @@ pub type App {
   }
   // **The round that I fly is the one that its flight replays,** and so is the one that I watch.
   claim @mode is :choosing or match @pilot {
-    :player(flight, _) => flight.is_record_of(@cards[@level_index].level.value, @game)
-    :replay(flight) => @cards[@level_index].is_showing(flight.value, @game)
+    :player(flight, _) => flight.is_record_of(@entries[@chosen].card.value, @game)
+    :replay(flight) => @entries[@chosen].is_showing(flight.value, @game)
   }
   // **The ghost has flown just as many frames as I have,** whether it's shown or not.
   claim if @mode is not :choosing and @pilot.ghost() is some(ghost) {
-    ghost.is_at(@cards[@level_index].level.value, @game.scene.frame)
+    ghost.is_at(@entries[@chosen].card.value, @game.scene.frame)
   }
   // **It flies the flight that the card had when my round began.**
   claim if @mode is not :choosing and @pilot is :player(_, _) and @game.outcome() != :won {
-    identical(@pilot.ghost()?.flight, @cards[@level_index].best?.flight)
+    identical(@pilot.ghost()?.flight, @entries[@chosen].best?.flight)
   }
   claim every pub method except [start_round, go_on, watch, start_over] {
     identical(@pilot.ghost()?.flight, (old @pilot).ghost()?.flight)
@@ -100,30 +102,30 @@ pub type App {
   claim every pub method except [toggle_ghost] { @wants_ghost == old @wants_ghost }
   // **No card loses its flight,** except to a better one, and only a frame of my own can bring
   // that.
-  claim every pub method except [advance] { identical(@cards, old @cards) }
+  claim every pub method except [advance] { identical(@entries, old @entries) }
   claim every pub method except [advance] {
     if @saving is :due(_) { @saving == old @saving }
   }
 
-pub fn App.new(own_cards: [Entry] = []) -> App {
+pub fn App.new(own_entries: [Entry] = []) -> App {
   claim not result.wants_ghost
 
   App {
-    cards: deck.levels.map(level => Entry.new(level)) + own_cards,
-    level_index: if own_cards.is_empty() { 0 } else { deck.levels.size },
-    game: deck.levels[0].start(),
+    entries: deck.cards.map(card => Entry.new(card)) + own_entries,
+    chosen: if own_entries.is_empty() { 0 } else { deck.cards.size },
+    game: deck.cards[0].start(),
     mode: :choosing,
   }
 }
 
-pub fn App.level(self) -> read Level { @cards[@level_index].level.value }
+pub fn App.card(self) -> read Card { @entries[@chosen].card.value }
 
 // Where a card of the menu is among the player's own, or none if it's one of the six.
-fn own_index(index: Size) -> Size? { Size.of(index - deck.levels.size) }
+fn own_index(index: Size) -> Size? { Size.of(index - deck.cards.size) }
 
 // The six are known to be winnable, but a card of the player's own has to be won first.
 pub fn App.is_draft(self, index: Size) -> Bool {
-  own_index(index) is not none and @cards[index].best is none
+  own_index(index) is not none and @entries[index].best is none
 }
 
 pub fn App.open_menu(edit self) {
@@ -134,36 +136,34 @@ pub fn App.open_menu(edit self) {
 
 // Moves through the menu, and goes round at its ends.
 pub fn App.choose(edit self, offset: Int) {
-  if @mode is :choosing {
-    @level_index = (@level_index + offset).floor_mod(@cards.size)
-  }
+  if @mode is :choosing { @chosen = (@chosen + offset).floor_mod(@entries.size) }
 }
 
 pub fn App.start_round(edit self) {
-  claim @mode is :ready and @level_index == old @level_index
+  claim @mode is :ready and @chosen == old @chosen
 
-  entry = @cards[@level_index]
-  ghost = entry.best.map(win => Ghost.new(win.flight, entry.level.value))
+  entry = @entries[@chosen]
+  ghost = entry.best.map(win => Ghost.new(win.flight, entry.card.value))
   @begin_round(:player(Flight.new(), ghost))
 }
 
 // Shows the chosen card's flight from its start, if it has one.
 pub fn App.watch(edit self) {
-  claim if @cards[@level_index].best is none {
+  claim if @entries[@chosen].best is none {
     identical(self, old self)
   } else {
-    @is_watching() and @mode is :playing and @level().is_at_start(@game)
+    @is_watching() and @mode is :playing and @card().is_at_start(@game)
   }
 
-  win = @cards[@level_index].best else return
+  win = @entries[@chosen].best else return
   @begin_round(:replay(win.flight))
 }
 
 // The player's round waits for the first move, but a replay starts at once.
 fn App.begin_round(edit self, take pilot: Pilot) {
-  proved require pilot.is_about_to_fly(@cards[@level_index])
+  proved require pilot.is_about_to_fly(@entries[@chosen])
 
-  @game = @level().start()
+  @game = @card().start()
   @mode = if pilot is :replay(_) { :playing } else { :ready }
   @pilot = pilot
   @saving = :settled
@@ -193,11 +193,11 @@ pub fn App.ghost_in_sight(self) -> Bird? {
   // ended.
   claim if @mode is not :choosing and @wants_ghost and @pilot.ghost() is some(ghost) {
     match result {
-      some(flier) => ghost.flight.value.round_at(@level(), @game.scene.frame) is some(shown)
+      some(flier) => ghost.flight.value.round_at(@card(), @game.scene.frame) is some(shown)
         and shown.scene.frame == @game.scene.frame
         and identical(flier, shown.flier)
       none => any earlier in 0..@game.scene.frame {
-        ghost.flight.value.round_at(@level(), earlier) is some(end) and end.outcome() is not none
+        ghost.flight.value.round_at(@card(), earlier) is some(end) and end.outcome() is not none
       }
     }
   } else {
@@ -208,17 +208,17 @@ pub fn App.ghost_in_sight(self) -> Bird? {
 }
 
 pub fn App.start_over(edit self) {
-  claim @is_watching() == (old self).is_watching() and @level_index == old @level_index
+  claim @is_watching() == (old self).is_watching() and @chosen == old @chosen
   claim @is_watching() or @mode is :ready
-  claim old @mode is :choosing or @level().is_at_start(@game)
+  claim old @mode is :choosing or @card().is_at_start(@game)
 
   if @is_watching() { @watch() } else { @start_round() }
 }
 
 // Whether it's the last of the six, or the last of the player's own.
 pub fn App.is_last_card(self) -> Bool {
-  next = @level_index + 1
-  own_index(next) == 0 or next == @cards.size
+  next = @chosen + 1
+  own_index(next) == 0 or next == @entries.size
 }
 
 // Once a round is over, goes on to the next card, or to another try at this one.
@@ -256,7 +256,7 @@ pub fn App.make_move(edit self, move: Move) {
     flight.record(@game.scene.frame, move)
 
     // The frames so far replay as they did, so the new move is all that has to be accounted for.
-    proof flights.past_is_kept(before, flight, @cards[@level_index].level.value, @game.scene.frame)
+    proof flights.past_is_kept(before, flight, @entries[@chosen].card.value, @game.scene.frame)
     @game.make_move(move)
     @mode = :playing
   }
@@ -301,22 +301,22 @@ pub fn App.advance(edit self) {
     identical(self, old self)
   }
 
-  claim @mode == old @mode and @level_index == old @level_index
+  claim @mode == old @mode and @chosen == old @chosen
   claim identical(@pilot.without_ghost(), (old @pilot).without_ghost())
 
   // **Watching keeps and saves nothing.**
-  claim if @is_watching() { identical(@cards, old @cards) and @saving == old @saving }
-  claim @cards.size == old @cards.size
-  claim every at, entry in @cards {
-    identical(entry.level, (old @cards)[at].level)
-      and is_kept_or_beaten((old @cards)[at].best, entry.best)
+  claim if @is_watching() { identical(@entries, old @entries) and @saving == old @saving }
+  claim @entries.size == old @entries.size
+  claim every at, entry in @entries {
+    identical(entry.card, (old @entries)[at].card)
+      and is_kept_or_beaten((old @entries)[at].best, entry.best)
   }
 
   // **A win always leaves the card with a flight that's at least as good.**
   claim if (old @game).outcome() is none and @game.outcome() == :won and not @is_watching() {
-    @cards[@level_index].best is some(win)
+    @entries[@chosen].best is some(win)
       and win.twists >= @game.twists
-      and if @level_index >= 6 { @saving == :due(@level_index - 6) }
+      and if @chosen >= 6 { @saving == :due(@chosen - 6) }
   }
 
   if @mode is not :playing or @game.outcome() is not none { return }
@@ -327,11 +327,11 @@ pub fn App.advance(edit self) {
 // Offers the player's flight to its card, and asks for a save if the card is the player's own.
 fn App.keep_win(edit self) {
   proved require @mode is :playing and @game.outcome() == :won
-  proved require if @pilot is :player(flight, _) { flight.wins(@level(), @game.twists) }
+  proved require if @pilot is :player(flight, _) { flight.wins(@card(), @game.twists) }
 
   :player(flight, _) = @pilot else return
-  @cards[@level_index].offer(flight)
-  if own_index(@level_index) is some(index) { @saving = :due(index) }
+  @entries[@chosen].offer(flight)
+  if own_index(@chosen) is some(index) { @saving = :due(index) }
 }
 
 pub fn App.finish_saving(edit self, failure: Text?) {
@@ -341,7 +341,7 @@ pub fn App.finish_saving(edit self, failure: Text?) {
 // The stars that this round has earned.
 pub fn App.stars(self) -> Stars {
   if @game.outcome() != :won { return 0 }
-  stars_for_win(@game.twists, @level().twists)
+  stars_for_win(@game.twists, @card().twists)
 }
 
 // **The ghost makes no difference to my round, my stars or my flight.** Two games that differ only
@@ -364,8 +364,8 @@ pub fn ghost_is_harmless(take one: App, take other: App, move: Move?) -> ProofOn
 spec fn is_same_but_for_ghost(one: App, other: App) -> Bool {
   identical(one.game, other.game)
     and identical(one.pilot.without_ghost(), other.pilot.without_ghost())
-    and identical(one.cards, other.cards)
-    and one.level_index == other.level_index
+    and identical(one.entries, other.entries)
+    and one.chosen == other.chosen
     and one.mode == other.mode
     and one.saving == other.saving
 }

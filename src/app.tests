@@ -10,37 +10,38 @@ fn cross(edit state: App, after_frames: Int = 0) {
   while state.game.outcome() is none { state.advance() }
 }
 
-fn all_stars(state: App) -> List<Stars> { state.cards.map(entry => entry.stars()) }
+fn all_stars(state: App) -> List<Stars> { state.entries.map(entry => entry.stars()) }
 
 test "a worse win doesn't replace a better one, and nor does an equal one or a loss" {
   var state = gap_game()
   cross(edit state)
   expect (state.game.scene.frame, state.game.twists) == (34, 688)
-  best = copy state.cards[6].best
+  best = copy state.entries[6].best
   (wait, frame, twists, stars) =
     each((10, 44, 508, 2), (16, 50, 400, 2), (1, 34, 688, 3), (50, 73, 0, 0))
   cross(edit state, wait)
   expect (state.game.scene.frame, state.game.twists, state.stars()) == (frame, twists, stars)
-  expect state.cards[6].best == best and all_stars(state) == [0, 0, 0, 0, 0, 0, 3]
+  expect state.entries[6].best == best and all_stars(state) == [0, 0, 0, 0, 0, 0, 3]
 }
 
 test "a better win replaces a worse one" {
   var state = gap_game()
   cross(edit state, 10)
-  expect state.cards[6].best?.twists == 508 and all_stars(state) == [0, 0, 0, 0, 0, 0, 2]
+  expect state.entries[6].best?.twists == 508 and all_stars(state) == [0, 0, 0, 0, 0, 0, 2]
   cross(edit state)
-  expect state.cards[6].best?.twists == 688 and all_stars(state) == [0, 0, 0, 0, 0, 0, 3]
+  expect state.entries[6].best?.twists == 688 and all_stars(state) == [0, 0, 0, 0, 0, 0, 3]
 }
 
 test "winning the sixth card or my last leads back to the menu" {
   var state = each(App.new(), gap_game())
-  state.cards[5] = gap_game().cards[6]
-  state.level_index = each(5..state.cards.size)
-  index = copy state.level_index
+  state.entries[5] = gap_game().entries[6]
+  state.chosen = each(5..state.entries.size)
+  index = copy state.chosen
   cross(edit state)
   state.go_on()
-  expect state.mode is :choosing and state.level_index == index
-  expect all_stars(state) == List.filled_by(state.cards.size, at => if at == index { 3 } else { 0 })
+  expect state.mode is :choosing and state.chosen == index
+  expect all_stars(state)
+    == List.filled_by(state.entries.size, at => if at == index { 3 } else { 0 })
 }
 
 type Event = move(Move) | frames(FewFrames) | pause_key | interruption
@@ -73,7 +74,7 @@ test "a flight replays frame for frame, whatever pauses were taken" (
   for event in events { flown.append(undergo(edit state, event)) }
 
   :player(flight, _) = state.pilot else panic("it's watching")
-  var replayed = state.level().start()
+  var replayed = state.card().start()
   for game in flown {
     flight.play_frame(edit replayed)
     expect replayed == game
@@ -134,5 +135,5 @@ test "another card can only be chosen from the menu" {
   var state = App.new()
   state.start_round()
   state.choose(1)
-  expect state.level_index == 0
+  expect state.chosen == 0
 }

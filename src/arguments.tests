@@ -56,7 +56,7 @@ test "--print gives each of the six as a card file, with no terminal" {
   with_gap_card(() => {
     printing = run_command("--print {number}")
     expect printing.exit_code == 0 and printing.stderr == ""
-    expect card_file.parse(printing.stdout) == deck.levels[number - 1]
+    expect card_file.parse(printing.stdout) == deck.cards[number - 1]
     expect printing.stdout.contains("stream w cage around:28,10 2 6\n") == (number == 5)
   })
 }
@@ -76,6 +76,6 @@ test "a card from --print loads as a draft" {
   with_gap_card(() => {
     write_file("copy.card", run_command("--print {number}").stdout)
     var sitting = sit_down("copy.card")
-    expect sitting.choice() == "7. {deck.levels[number - 1].name} draft"
+    expect sitting.choice() == "7. {deck.cards[number - 1].name} draft"
   })
 }

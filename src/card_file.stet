@@ -1,8 +1,8 @@
 // Reads a card file, which has a few settings and then the drawing. README.md gives the format.
+import ./card { Card }
 import ./eye { Spin, max_spin, min_spin }
 import ./grid { Cell, columns, rows }
 import ./pictures { Side }
-import ./round { Level }
 import ./sketch { Flow, Stream, steps_per_revolution }
 
 const max_name_size = 21
@@ -35,7 +35,7 @@ data Settings {
 }
 
 // Fails with the file's first mistake.
-pub fn parse(contents: [u8]) -> Level {
+pub fn parse(contents: [u8]) -> Card {
   lines = contents.lines()
   card_at = lines.find_where(line => line.trim_end() == "card".bytes) else lines.size
   var settings = Settings {}
@@ -62,7 +62,7 @@ pub fn parse(contents: [u8]) -> Level {
   if count_marks(drawing, "@") == 0 { fail Mistake { line: none, reason: "the card has no nest" } }
   if count_marks(drawing, "o*") == 0 { fail Mistake { line: none, reason: "the card has no seed" } }
   layout = sketch.to_layout(drawing.join("\n"), settings.streams)
-  Level { name, hint: settings.hint else "", spin, twists, layout }
+  Card { name, hint: settings.hint else "", spin, twists, layout }
 }
 
 fn missing(keyword: Str) -> Mistake {

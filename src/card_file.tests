@@ -8,10 +8,10 @@ fn mistake_in(contents: [u8]) -> Mistake? {
 }
 
 test "a file gives the card's settings, its nest and its seeds" {
-  level = parse(gap_card)
-  expect (level.name, level.hint, level.spin, level.twists) == ("The Gap", "Walk right.", 10, 1300)
-  expect level.layout.nest == Cell { x: 2, y: 12 } and level.layout.seeds == [Cell { x: 20, y: 12 }]
-  expect samples.row_text(13, 18, cell => level.layout.pictures.shows(0, cell))
+  card = parse(gap_card)
+  expect (card.name, card.hint, card.spin, card.twists) == ("The Gap", "Walk right.", 10, 1300)
+  expect card.layout.nest == Cell { x: 2, y: 12 } and card.layout.seeds == [Cell { x: 20, y: 12 }]
+  expect samples.row_text(13, 18, cell => card.layout.pictures.shows(0, cell))
     == "xxxxxxxx....xx..xx"
 }
 

@@ -2,11 +2,11 @@
 //
 // A bridge's twigs flow against the way that it's first crossed, or the bird could walk along on
 // one twig, and never touch the spin.
+import ./card { Card }
 import ./card_file
-import ./round { Level }
 
 // A mistake in one of the files stops the build.
-pub const levels: List<Level> =
+pub const cards: List<Card> =
   files.map(file => card_file.parse(file) catch e { panic("{e.reason}") })
 
 pub const files: List<Text> = [

@@ -34,8 +34,8 @@ fn Recording.advance(edit self) {
   @game.advance()
 }
 
-fn follow(level: Level, steps: [Step], pause: Pause) -> Recording {
-  var played = Recording { game: level.start() }
+fn follow(card: Card, steps: [Step], pause: Pause) -> Recording {
+  var played = Recording { game: card.start() }
   for step in steps {
     match step {
       :spin(spin) => {
@@ -80,32 +80,32 @@ fn Recording.go_to(edit self, x: Int, y: Int) {
 
 // Without pauses, it has to earn all the stars.
 test "every card can be won with a third of its string to spare, whenever the player moves" {
-  level = levels[each(0..levels.size)]
-  steps = walkthrough(level)
-  expect stars_for_win(follow(level, steps, 0).game.twists, level.twists) == 3
+  card = cards[each(0..cards.size)]
+  steps = walkthrough(card)
+  expect stars_for_win(follow(card, steps, 0).game.twists, card.twists) == 3
   for pause in 0..24 {
-    game = follow(level, steps, pause).game
+    game = follow(card, steps, pause).game
     expect (pause, game.seeds, game.last_setback) == (pause, [], none)
-    expect game.twists * 3 >= level.twists
+    expect game.twists * 3 >= card.twists
   }
 }
 
 test "every card can be won from the keyboard, and is in full sight all the way" {
-  index = each(0..levels.size)
-  played = follow(levels[index], walkthrough(levels[index]), 0)
+  index = each(0..cards.size)
+  played = follow(cards[index], walkthrough(cards[index]), 0)
   var watcher = watch_card(index), screen = ""
   for keys in played.keys { screen = watcher.press(keys) }
   expect screen.contains("★★★  Every seed is gathered.") and not screen.contains("○")
-  expect screen.contains("The bird is free!") == (index == levels.size - 1)
+  expect screen.contains("The bird is free!") == (index == cards.size - 1)
   expect watcher.player.state.game.twists == played.game.twists
-  expect watcher.player.state.cards[index].best?.twists == played.game.twists
-  expect watcher.player.press("m").contains("{levels[index].name.pad_end(21)} ★★★")
+  expect watcher.player.state.entries[index].best?.twists == played.game.twists
+  expect watcher.player.press("m").contains("{cards[index].name.pad_end(21)} ★★★")
 }
 
 test "each of the six shows its flight just as it was flown" {
-  index = each(0..levels.size)
+  index = each(0..cards.size)
   var player = keyboard.at_card(index), flown = List<Round>()
-  for keys in follow(levels[index], walkthrough(levels[index]), 0).keys {
+  for keys in follow(cards[index], walkthrough(cards[index]), 0).keys {
     _ = player.press(keys, 1)
     flown.push(player.state.game)
   }
@@ -115,29 +115,29 @@ test "each of the six shows its flight just as it was flown" {
     expect player.press("", 1).contains("Watching") and player.state.game == game
   }
 
-  expect player.press(keyboard.enter).contains("{levels[index].name.pad_end(21)} ★★★")
+  expect player.press(keyboard.enter).contains("{cards[index].name.pad_end(21)} ★★★")
 }
 
-fn route_without_spins(level: Level) -> List<Step> {
-  walkthrough(level).filter(step => step is :go(_, _))
+fn route_without_spins(card: Card) -> List<Step> {
+  walkthrough(card).filter(step => step is :go(_, _))
 }
 
 test "on the first two cards, the route needs a change of spin" {
-  level = levels[each(0, 1)]
-  expect follow(level, route_without_spins(level), 0).game.outcome() != :won
+  card = cards[each(0, 1)]
+  expect follow(card, route_without_spins(card), 0).game.outcome() != :won
 }
 
 test "on the other cards, no one spin will do for the route" {
-  level = levels[each(2..levels.size)]
+  card = cards[each(2..cards.size)]
   for spin in 2..=16 by 2 {
-    steps = [Step.spin(spin)] + route_without_spins(level)
-    expect (spin, follow(level, steps, 0).game.outcome()) != (spin, :won)
+    steps = [Step.spin(spin)] + route_without_spins(card)
+    expect (spin, follow(card, steps, 0).game.outcome()) != (spin, :won)
   }
 }
 
 // A card that's added to the deck fails the tests until it has one.
-fn walkthrough(level: Level) -> List<Step> {
-  match level.name {
+fn walkthrough(card: Card) -> List<Step> {
+  match card.name {
     "The Passing Twig" => [
       :spin(12),
       :go(35, 12),
@@ -232,6 +232,6 @@ fn walkthrough(level: Level) -> List<Step> {
       :go(34, 4),
       :go(37, 4),
     ]
-    else => panic("{level.name} has no walkthrough")
+    else => panic("{card.name} has no walkthrough")
   }
 }

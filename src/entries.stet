@@ -1,6 +1,7 @@
 // A card in the menu, with its best flight.
+import ./card { Card }
 import ./flights { Flight }
-import ./round { Level, Round }
+import ./round { Round }
 
 pub const max_stars = 3
 pub type Stars = Int where 0 <= it <= max_stars
@@ -8,10 +9,10 @@ pub type Stars = Int where 0 <= it <= max_stars
 // The whole App is copied for each key and frame, so what's large is frozen.
 pub data Win { flight: Frozen<Flight>, twists: Size }
 
-pub type Entry { pub readonly level: Frozen<Level>, pub readonly best: Win? }
+pub type Entry { pub readonly card: Frozen<Card>, pub readonly best: Win? }
   // **The flight that's kept really wins this very card,** with the string that gives its stars.
-  claim if @best is some(win) { win.flight.value.wins(@level.value, win.twists) }
-  claim every method { identical(@level, old @level) }
+  claim if @best is some(win) { win.flight.value.wins(@card.value, win.twists) }
+  claim every method { identical(@card, old @card) }
   // **It's only ever replaced by one that leaves more string.**
   claim every method { is_kept_or_beaten(old @best, @best) }
 
@@ -24,20 +25,20 @@ pub spec fn is_kept_or_beaten(before: Win?, now: Win?) -> Bool {
 pub spec fn Entry.is_showing(self, flight: Flight, game: Round) -> Bool {
   @best is some(win)
     and win.flight.value == flight
-    and identical(flight.round_at(@level.value, game.scene.frame), game)
+    and identical(flight.round_at(@card.value, game.scene.frame), game)
 }
 
-pub fn Entry.new(take level: Level) -> Entry { Entry { level: Frozen.of(level), best: none } }
+pub fn Entry.new(take card: Card) -> Entry { Entry { card: Frozen.of(card), best: none } }
 
 // Replays the flight, and keeps it if it wins with more string left than the best so far.
 pub fn Entry.offer(edit self, flight: Flight) {
   claim every twists: Size {
-    if flight.wins(@level.value, twists) { @best is some(win) and win.twists >= twists }
+    if flight.wins(@card.value, twists) { @best is some(win) and win.twists >= twists }
   }
 
   claim identical(@best, old @best) or @best is some(win) and win.flight.value == flight
 
-  twists = flight.twists_left(@level.value) else return
+  twists = flight.twists_left(@card.value) else return
   if @best is some(win) and win.twists >= twists { return }
   @best = Win { flight: Frozen.of(flight), twists }
 }
@@ -45,11 +46,11 @@ pub fn Entry.offer(edit self, flight: Flight) {
 pub fn Entry.stars(self) -> Stars {
   claim (result == 0) == (@best is none)
   claim if @best is some(win) {
-    (result == 3) == (2 * win.twists >= @level.twists)
-      and (result >= 2) == (4 * win.twists >= @level.twists)
+    (result == 3) == (2 * win.twists >= @card.twists)
+      and (result >= 2) == (4 * win.twists >= @card.twists)
   }
 
-  if @best is some(win) { stars_for_win(win.twists, @level.twists) } else { 0 }
+  if @best is some(win) { stars_for_win(win.twists, @card.twists) } else { 0 }
 }
 
 pub fn stars_for_win(twists_left: Size, twists_at_start: Size) -> Stars {

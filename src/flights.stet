@@ -1,7 +1,8 @@
 // A round's moves, frame by frame. Nothing else decides how a round goes, so they can replay it.
 import bytes { Bytes }
+import ./card { Card }
 import ./eye { is_next_frame }
-import ./round { Level, Move, Round, is_same_moment }
+import ./round { Move, Round, is_same_moment }
 
 // `moves[n]` has those that were made, in order, once n frames had been played. The list ends with
 // the last of them.
@@ -35,68 +36,68 @@ pub fn Flight.play_frame(self, edit game: Round) {
 }
 
 // Returns the string that's left if this flight wins the card, and none if it doesn't.
-pub fn Flight.twists_left(self, level: Level) -> Size? {
-  claim if result is some(twists) { @wins(level, twists) }
+pub fn Flight.twists_left(self, card: Card) -> Size? {
+  claim if result is some(twists) { @wins(card, twists) }
   claim every twists: Size {
-    if @wins(level, twists) { result == twists }
+    if @wins(card, twists) { result == twists }
   }
 
-  var game = level.start()
+  var game = card.start()
   while game.outcome() is none {
-    invariant identical(@round_at(level, game.scene.frame), game)
+    invariant identical(@round_at(card, game.scene.frame), game)
 
     @play_frame(edit game)
   }
 
   prove every frame: Size {
-    if @round_at(level, frame) is some(end) and end.outcome() is not none { identical(end, game) }
+    if @round_at(card, frame) is some(end) and end.outcome() is not none { identical(end, game) }
   } by {
-    stays_ended(self, level, frame, game.scene.frame)
-    stays_ended(self, level, game.scene.frame, frame)
+    stays_ended(self, card, frame, game.scene.frame)
+    stays_ended(self, card, game.scene.frame, frame)
   }
 
   if game.outcome() == :won { game.twists } else { none }
 }
 
 // Whether this flight wins the card, and the challenger doesn't win it with more string left.
-pub fn Flight.is_as_good_as(self, challenger: Flight, level: Level) -> Bool {
-  claim result == not challenger.beats(self, level)
+pub fn Flight.is_as_good_as(self, challenger: Flight, card: Card) -> Bool {
+  claim result == not challenger.beats(self, card)
 
-  twists = @twists_left(level) else return false
-  not (challenger.twists_left(level) is some(more) and more > twists)
+  twists = @twists_left(card) else return false
+  not (challenger.twists_left(card) is some(more) and more > twists)
 }
 
 // The rest is for claims. A round there is none if it comes from a call that doesn't return.
 
 // Replaying the flight on this card gathers every seed, with this much string left.
-pub spec fn Flight.wins(self, level: Level, twists: Size) -> Bool {
+pub spec fn Flight.wins(self, card: Card, twists: Size) -> Bool {
   any frame: Size {
-    @round_at(level, frame) is some(end) and end.seeds.is_empty() and end.twists == twists
+    @round_at(card, frame) is some(end) and end.seeds.is_empty() and end.twists == twists
   }
 }
 
 // The other flight doesn't win the card, or this one wins it with more string left.
-pub spec fn Flight.beats(self, other: Flight, level: Level) -> Bool {
+pub spec fn Flight.beats(self, other: Flight, card: Card) -> Bool {
   every twists: Size {
-    if other.wins(level, twists) {
-      any more: Size { more > twists and @wins(level, more) }
+    if other.wins(card, twists) {
+      any more: Size { more > twists and @wins(card, more) }
     }
   }
 }
 
 // What a replay shows once this many frames have been played.
-pub spec fn Flight.round_at(self, level: Level, frame: Int) -> Round? {
-  if frame <= 0 { return at_start(level) }
-  before = try @round_at(level, frame - 1)
+pub spec fn Flight.round_at(self, card: Card, frame: Int) -> Round? {
+  if frame <= 0 { return at_start(card) }
+  before = try @round_at(card, frame - 1)
   if before.outcome() is not none { return before }
   after_frame(after_moves(before, @due_at(frame - 1)))
 }
 
 // The round is just where this flight has brought it, and the flight goes no further.
-pub spec fn Flight.is_record_of(self, level: Level, game: Round) -> Bool {
+pub spec fn Flight.is_record_of(self, card: Card, game: Round) -> Bool {
   frame = game.scene.frame
   @moves.size <= frame + 1
-    and @round_at(level, frame) is some(shown)
+    and @round_at(card, frame) is some(shown)
     and is_same_moment(shown, game)
     and identical(after_moves(shown, @due_at(frame)), game)
 }
@@ -110,7 +111,7 @@ spec fn after_moves(game: Round, moves: [Move]) -> Round? {
   after_move(try after_moves(game, moves[..moves.size - 1]), last)
 }
 
-fn at_start(level: Level) -> Round? { level.start() }
+fn at_start(card: Card) -> Round? { card.start() }
 
 fn after_move(game: Round, move: Move) -> Round? {
   var later = copy game
@@ -120,16 +121,16 @@ fn after_move(game: Round, move: Move) -> Round? {
 
 fn after_frame(game: Round?) -> Round? { (try game).one_frame_later() }
 
-proof fn stays_ended(flight: Flight, level: Level, frame: Int, later: Int) {
+proof fn stays_ended(flight: Flight, card: Card, frame: Int, later: Int) {
   claim if 0 <= frame <= later
-      and flight.round_at(level, frame) is some(end)
+      and flight.round_at(card, frame) is some(end)
       and end.outcome() is not none {
-    identical(flight.round_at(level, later), end)
+    identical(flight.round_at(card, later), end)
   }
 }
 
 // A move makes no difference to the frames before it.
-pub proof fn past_is_kept(before: Flight, now: Flight, level: Level, frame: Int) {
+pub proof fn past_is_kept(before: Flight, now: Flight, card: Card, frame: Int) {
   require every earlier in 0..frame { now.due_at(earlier) == before.due_at(earlier) }
-  claim identical(now.round_at(level, frame), before.round_at(level, frame))
+  claim identical(now.round_at(card, frame), before.round_at(card, frame))
 }

@@ -37,7 +37,7 @@ test "the ghost is off until G, and then flies ahead of a slower round, which it
   expect ghost(player.press("", 1)) is none
   expect player.press("", 9).contains("★★☆  Every seed is gathered.")
   expect (player.state.game.scene.frame, player.state.game.twists) == (44, 508)
-  expect player.state.game == alone.game and player.state.cards == alone.cards
+  expect player.state.game == alone.game and player.state.entries == alone.entries
 }
 
 test "G shows and hides the ghost in a pause, and doesn't end it" {

@@ -51,7 +51,7 @@ fn run_on_screen(edit state: App, card_paths: [Path]) -> ui.Ending {
 // This runs in the same event as the winning frame, so no key, not even Q, can come first.
 fn save_if_due(edit state: App, card_paths: [Path]) {
   :due(own_index) = state.saving else return
-  failure = shelf.save_flight(card_paths, own_index, state.cards[state.level_index])
+  failure = shelf.save_flight(card_paths, own_index, state.entries[state.chosen])
   state.finish_saving(failure)
 }
 
@@ -76,12 +76,12 @@ fn main() -> u8 {
   }
 
   paths = options.cards.map(file => file.path())
-  own_cards = shelf.load(paths) catch bad {
+  own_entries = shelf.load(paths) catch bad {
     for report in bad.reports { io.print_error(report) }
     return 1
   }
 
-  var state = App.new(own_cards)
+  var state = App.new(own_entries)
   ending = run_on_screen(edit state, paths) catch e {
     return io.report(1, "afterimage: can't use the terminal: {e}")
   }

@@ -53,15 +53,15 @@ pub fn draw(edit screen: Frame, state: App, frame: Int) {
 
 // The list scrolls to keep the chosen card near its middle.
 fn draw_list(edit screen: Frame, state: App) {
-  count = state.cards.size
-  first = (state.level_index - list_rows / 2).clamp(0, count - list_rows)
+  count = state.entries.size
+  first = (state.chosen - list_rows / 2).clamp(0, count - list_rows)
   for row in 0..list_rows {
     index = first + row
-    entry = state.cards[index]
+    entry = state.entries[index]
     number = "{index + 1}".pad_start("{count}".size)
     rating = if state.is_draft(index) { "draft" } else { star_text(entry.stars()) }
-    line = " {number}. {entry.level.name.pad_end(21)} {rating} "
-    screen.put(list_left, list_top + row, line, Style { reverse: index == state.level_index })
+    line = " {number}. {entry.card.name.pad_end(21)} {rating} "
+    screen.put(list_left, list_top + row, line, Style { reverse: index == state.chosen })
   }
 
   if first > 0 { screen.put(list_left - 2, list_top, "↑", faint) }

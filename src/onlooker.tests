@@ -47,7 +47,7 @@ fn Onlooker.look(edit self) -> Text {
   frame_before = @player.state.game.scene.frame
   screen = @player.render()
   ghost = @ghost_path.get(@player.state.game.scene.frame)
-  sights = read_card(screen, @player.state.level().layout.pictures, @player.state.game, ghost)
+  sights = read_card(screen, @player.state.card().layout.pictures, @player.state.game, ghost)
   if @player.state.game.scene.frame == frame_before and @seen.last() is some(last) {
     expect sights == last
   } else {

@@ -23,7 +23,7 @@ const bad_news = Style { color: :red, bold: true, reverse: true }
 const watching_label = Run { text: " Watching ", style: Style { bold: true, reverse: true } }
 
 pub fn draw(edit screen: Frame, state: App) {
-  screen.put(1, 0, "{state.level_index + 1}. {state.level().name}", strong)
+  screen.put(1, 0, "{state.chosen + 1}. {state.card().name}", strong)
   if state.is_watching() { put_centered(edit screen, 0, watching_label) }
   put_at_right(edit screen, 0, seed_gauge(state))
   draw_rim(edit screen)
@@ -61,7 +61,7 @@ fn draw_rim(edit screen: Frame) {
 
 fn seed_gauge(state: App) -> List<Run> {
   left = state.game.seeds.size
-  gathered = state.level().layout.seeds.size - left
+  gathered = state.card().layout.seeds.size - left
   [Run { text: "Seeds " }] + pips(gathered, left, "●", "○", Style { color: :yellow })
 }
 
@@ -81,7 +81,7 @@ fn flap_gauge(game: Round) -> List<Run> {
 
 // The twisted part of the string shrinks, and the time is how long it would last at this spin.
 fn string_gauge(state: App) -> List<Run> {
-  twisted = (state.game.twists * string_gauge_width).ceil_div(state.level().twists)
+  twisted = (state.game.twists * string_gauge_width).ceil_div(state.card().twists)
   time = round.frame_time * state.game.frames_left()
   style = if time <= low_string_time { Style { color: :red, bold: true } } else { plain }
   [Run { text: "String " }]
@@ -117,7 +117,7 @@ fn message(state: App) -> Run {
     return Run { text: mishap_notice(setback.mishap), style: bad_news }
   }
 
-  Run { text: state.level().hint, style: if state.mode is :ready { strong } else { plain } }
+  Run { text: state.card().hint, style: if state.mode is :ready { strong } else { plain } }
 }
 
 fn win_notice(state: App) -> Text {

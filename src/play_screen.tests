@@ -6,7 +6,7 @@ import ./onlooker { Onlooker, watch_card }
 import ./samples { gap_game, watched_path }
 
 test "every card is in full sight at every spin, and nothing on it vanishes unwarned" {
-  index = each(0..deck.levels.size)
+  index = each(0..deck.cards.size)
   var watcher = watch_card(index, (78, 24))
   expect watcher.press("xxxxxxx", 20).contains(" 16 ")
   expect watcher.press("zzzzzzz", 24).contains("Spin ▮▮·")
@@ -14,11 +14,11 @@ test "every card is in full sight at every spin, and nothing on it vanishes unwa
 }
 
 test "every card is in full sight while it waits, is paused, and runs out of string" {
-  index = each(0..deck.levels.size)
+  index = each(0..deck.cards.size)
   var watcher = watch_card(index, each((78, 24), (131, 45)))
-  expect watcher.press("").contains(deck.levels[index].hint)
+  expect watcher.press("").contains(deck.cards[index].hint)
   expect watcher.press("p").contains("Paused")
-  expect watcher.press("x").contains(deck.levels[index].hint)
+  expect watcher.press("x").contains(deck.cards[index].hint)
   expect watcher.press("p").contains("Paused")
   _ = watcher.press("p")
   while watcher.player.state.game.frames_left() > 3 { watcher.look_away(1) }
@@ -96,6 +96,6 @@ test "whatever keys are pressed, the whole card is in sight" (
   keys: List<Key>,
 ) {
   terminal = (78 + Int(spare_columns) % 8, 24 + Int(spare_rows) % 8)
-  var watcher = watch_card(Int(choice) % deck.levels.size, terminal)
+  var watcher = watch_card(Int(choice) % deck.cards.size, terminal)
   for key in keys.first_items(12) { _ = watcher.press(key.typed, 3) }
 }

@@ -194,12 +194,3 @@ fn can_peck(flier: Bird, scene: Eye, seed: Cell) -> Bool {
   flier.trail.any(cell => (cell.x - seed.x).abs() + (cell.y - seed.y).abs() <= 1)
     and not scene.is_solid(seed)
 }
-
-// `spin` and `twists` are what a round begins with.
-pub data Level { name: Text, hint: Text, spin: Spin, twists: Size, layout: Layout }
-
-pub fn Level.start(self) -> Round { Round.new(@layout, @spin, @twists) }
-
-pub spec fn Level.is_at_start(self, game: Round) -> Bool {
-  is_start_of(game, @layout, @spin, @twists)
-}

@@ -2,10 +2,10 @@
 import bytes
 import file_details
 import io
+import ./card { Card }
 import ./card_file { Mistake }
 import ./entries { Entry }
 import ./flights { Flight }
-import ./round { Level }
 
 pub const max_cards = 50
 
@@ -18,7 +18,7 @@ pub data BadCards { reports: List<Text> }
 pub fn load(card_paths: [Path]) -> List<Entry> {
   var loaded = List<Entry>(), reports = List<Text>()
   for path in card_paths {
-    level = card_file.parse(io.read(path)) catch e {
+    card = card_file.parse(io.read(path)) catch e {
       reports.push(match e {
         io.Error(error) => error.unquoted()
         Mistake(mistake) => mistake.report(path.display())
@@ -27,7 +27,7 @@ pub fn load(card_paths: [Path]) -> List<Entry> {
       continue
     }
 
-    var entry = Entry.new(level)
+    var entry = Entry.new(card)
     if read_flight(path) is some(flight) { entry.offer(flight) }
     loaded.push(entry)
   }
@@ -62,7 +62,7 @@ pub fn save_flight(card_paths: [Path], index: Size, entry: Entry) -> Text? {
 
   win = entry.best else panic("a round that was won replays as a win")
   flight = win.flight.value
-  as_played = entry.level.value
+  as_played = entry.card.value
   card_path = card_paths[index]
   path = flight_path(card_path)
 
@@ -75,7 +75,7 @@ pub fn save_flight(card_paths: [Path], index: Size, entry: Entry) -> Text? {
     // Another copy of the game may be saving too, so the choice is made in the update's own turn.
     io.update(path, wait: time_to_wait, found => {
       contents = found else return bytes.encode(flight)
-      next_contents(contents, flight, as_played, as_now_drawn: read_level(card_path))
+      next_contents(contents, flight, as_played, as_now_drawn: read_card(card_path))
     })
   }) catch e {
     return match e {
@@ -103,12 +103,7 @@ fn check_name_is_free(path: Path, card_paths: [Path]) {
 // Decides what a flight's file is to hold once `flight` has won the card `as_played`. The card's
 // file may have been edited since the game started, and `as_now_drawn` is what it has now. If
 // that's none, there's no telling what the saved flight wins.
-fn next_contents(
-  contents: [u8],
-  flight: Flight,
-  as_played: Level,
-  as_now_drawn: Level?,
-) -> List<u8> {
+fn next_contents(contents: [u8], flight: Flight, as_played: Card, as_now_drawn: Card?) -> List<u8> {
   // **A flight is only replaced by one that's known to beat it,** on both drawings.
   claim if succeeds and result != contents and bytes.try_decode<Flight>(contents) is some(saved) {
     flight.beats(saved, as_played)
@@ -123,7 +118,7 @@ fn next_contents(
   }
 
   // A card that this game wasn't started with can only be known by its contents.
-  if to_level(contents) is not none { fail Refusal.is_a_card }
+  if to_card(contents) is not none { fail Refusal.is_a_card }
   saved = bytes.try_decode<Flight>(contents) else return bytes.encode(flight)
   if saved.is_as_good_as(flight, as_played) { return contents }
   now_drawn = as_now_drawn else fail Refusal.no_drawing
@@ -131,8 +126,8 @@ fn next_contents(
   bytes.encode(flight)
 }
 
-fn read_level(card_path: Path) -> Level? { to_level(try read_if_possible(card_path)) }
+fn read_card(card_path: Path) -> Card? { to_card(try read_if_possible(card_path)) }
 
-fn to_level(contents: [u8]) -> Level? {
+fn to_card(contents: [u8]) -> Card? {
   card_file.parse(contents) catch _ { none }
 }

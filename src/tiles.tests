@@ -117,9 +117,9 @@ fn as_sent(style: Style, palette: ColorSupport) -> Style {
 // Each way that a solid cell is drawn on some card, at some spin.
 fn solid_inks() -> List<Ink> {
   var inks = List<Ink>()
-  for level in deck.levels {
+  for card in deck.cards {
     for spin in min_spin..=max_spin {
-      scene = Eye.new(level.layout.pictures, spin)
+      scene = Eye.new(card.layout.pictures, spin)
       for y in 0..rows {
         for x in 0..columns {
           if scene.is_solid(Cell { x, y }) { inks.push_unique(ink_at(scene, Cell { x, y })) }

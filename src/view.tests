@@ -220,8 +220,8 @@ fn check_against_model(events: [Event]) {
       == (model.is_paused and not model.is_in_menu and not model.is_too_small)
     expect screen.contains("Enter play") == (model.is_in_menu and not model.is_too_small)
     if not model.is_in_menu {
-      level = player.state.level()
-      expect player.state.game.twists == level.twists - model.frames * (8 + level.spin)
+      card = player.state.card()
+      expect player.state.game.twists == card.twists - model.frames * (8 + card.spin)
     }
   }
 }
