@@ -27,11 +27,11 @@ fn Pilot.without_ghost(self) -> Pilot {
   if self is :player(flight, _) { :player(flight, none) } else { self }
 }
 
-fn Pilot.play_frame(edit self, edit game: Round) {
+fn Pilot.play_frame(edit self, edit round: Round) {
   match edit self {
-    :replay(flight) => flight.value.play_frame(edit game)
+    :replay(flight) => flight.value.play_frame(edit round)
     :player(_, ghost) => {
-      game.advance()
+      round.advance()
       if edit ghost is some(rival) { rival.advance() }
     }
   }
@@ -56,7 +56,7 @@ pub type App {
   pub readonly entries: List<Entry>,
   // The index of the entry that's chosen in the menu, and whose card is played.
   pub readonly chosen: Size,
-  pub readonly game: Round,
+  pub readonly round: Round,
   pub readonly mode: Mode,
   pub readonly saving: Saving = :settled,
   pilot: Pilot = :player(Flight.new(), none),
@@ -65,9 +65,9 @@ pub type App {
   // The round in sight is on the card that's named above it, and that gets its stars.
   claim @chosen < @entries.size
   claim @mode is :choosing
-    or identical(@game.scene.pictures.value, @entries[@chosen].card.layout.pictures)
+    or identical(@round.eye.pictures.value, @entries[@chosen].card.layout.pictures)
   // **A round waits for the first move,** just as its card lays it out.
-  claim if @mode is :ready | :paused(false) { @entries[@chosen].card.value.is_at_start(@game) }
+  claim if @mode is :ready | :paused(false) { @entries[@chosen].card.value.is_at_start(@round) }
   claim every pub method except [make_move, watch, start_over] {
     if has_begun(@mode) { has_begun(old @mode) }
   }
@@ -80,19 +80,19 @@ pub type App {
   }
   // **Only a frame moves a round on.** The other exceptions begin a new one.
   claim every pub method except [advance, start_round, go_on, watch, start_over] {
-    is_same_moment(old @game, @game)
+    is_same_moment(old @round, @round)
   }
   // **The round that I fly is the one that its flight replays,** and so is the one that I watch.
   claim @mode is :choosing or match @pilot {
-    :player(flight, _) => flight.is_record_of(@entries[@chosen].card.value, @game)
-    :replay(flight) => @entries[@chosen].is_showing(flight.value, @game)
+    :player(flight, _) => flight.is_record_of(@entries[@chosen].card.value, @round)
+    :replay(flight) => @entries[@chosen].is_showing(flight.value, @round)
   }
   // **The ghost has flown just as many frames as I have,** whether it's shown or not.
   claim if @mode is not :choosing and @pilot.ghost() is some(ghost) {
-    ghost.is_at(@entries[@chosen].card.value, @game.scene.frame)
+    ghost.is_at(@entries[@chosen].card.value, @round.eye.frame)
   }
   // **It flies the flight that the card had when my round began.**
-  claim if @mode is not :choosing and @pilot is :player(_, _) and @game.outcome() != :won {
+  claim if @mode is not :choosing and @pilot is :player(_, _) and @round.outcome() != :won {
     identical(@pilot.ghost()?.flight, @entries[@chosen].best?.flight)
   }
   claim every pub method except [start_round, go_on, watch, start_over] {
@@ -113,7 +113,7 @@ pub fn App.new(own_entries: [Entry] = []) -> App {
   App {
     entries: deck.cards.map(card => Entry.new(card)) + own_entries,
     chosen: if own_entries.is_empty() { 0 } else { deck.cards.size },
-    game: deck.cards[0].start(),
+    round: deck.cards[0].start(),
     mode: :choosing,
   }
 }
@@ -152,7 +152,7 @@ pub fn App.watch(edit self) {
   claim if @entries[@chosen].best is none {
     identical(self, old self)
   } else {
-    @is_watching() and @mode is :playing and @card().is_at_start(@game)
+    @is_watching() and @mode is :playing and @card().is_at_start(@round)
   }
 
   win = @entries[@chosen].best else return
@@ -163,7 +163,7 @@ pub fn App.watch(edit self) {
 fn App.begin_round(edit self, take pilot: Pilot) {
   proved require pilot.is_about_to_fly(@entries[@chosen])
 
-  @game = @card().start()
+  @round = @card().start()
   @mode = if pilot is :replay(_) { :playing } else { :ready }
   @pilot = pilot
   @saving = :settled
@@ -173,7 +173,7 @@ pub fn App.is_watching(self) -> Bool { @pilot is :replay(_) }
 
 // Whether the round has begun, is the player's and isn't over, so that leaving would abandon it.
 pub fn App.is_player_mid_round(self) -> Bool {
-  @mode is :playing | :paused(true) and not @is_watching() and @game.outcome() is none
+  @mode is :playing | :paused(true) and not @is_watching() and @round.outcome() is none
 }
 
 // Whether there's a round in sight with a flight to race, even if its ghost is hidden or has gone.
@@ -193,10 +193,10 @@ pub fn App.ghost_in_sight(self) -> Bird? {
   // ended.
   claim if @mode is not :choosing and @wants_ghost and @pilot.ghost() is some(ghost) {
     match result {
-      some(flier) => ghost.flight.value.round_at(@card(), @game.scene.frame) is some(shown)
-        and shown.scene.frame == @game.scene.frame
-        and identical(flier, shown.flier)
-      none => any earlier in 0..@game.scene.frame {
+      some(bird) => ghost.flight.value.round_at(@card(), @round.eye.frame) is some(shown)
+        and shown.eye.frame == @round.eye.frame
+        and identical(bird, shown.bird)
+      none => any earlier in 0..@round.eye.frame {
         ghost.flight.value.round_at(@card(), earlier) is some(end) and end.outcome() is not none
       }
     }
@@ -204,13 +204,13 @@ pub fn App.ghost_in_sight(self) -> Bird? {
     result is none
   }
 
-  if @has_ghost() and @wants_ghost { (try @pilot.ghost()).flier() } else { none }
+  if @has_ghost() and @wants_ghost { (try @pilot.ghost()).bird() } else { none }
 }
 
 pub fn App.start_over(edit self) {
   claim @is_watching() == (old self).is_watching() and @chosen == old @chosen
   claim @is_watching() or @mode is :ready
-  claim old @mode is :choosing or @card().is_at_start(@game)
+  claim old @mode is :choosing or @card().is_at_start(@round)
 
   if @is_watching() { @watch() } else { @start_round() }
 }
@@ -224,13 +224,13 @@ pub fn App.is_last_card(self) -> Bool {
 // Once a round is over, goes on to the next card, or to another try at this one.
 pub fn App.go_on(edit self) {
   // A round that isn't over is left alone.
-  claim if (old @game).outcome() is none {
+  claim if (old @round).outcome() is none {
     identical(self, old self)
   } else {
     @mode is :ready | :choosing
   }
 
-  outcome = @game.outcome() else return
+  outcome = @round.outcome() else return
   match outcome {
     :won if @is_watching() or @is_last_card() => @open_menu()
     :won => {
@@ -244,27 +244,29 @@ pub fn App.go_on(edit self) {
 
 // Any move sets the toy going, unless there's no round in sight for the player to fly.
 pub fn App.make_move(edit self, move: Move) {
-  claim if old @mode is :choosing or (old @game).outcome() is not none or (old self).is_watching() {
+  claim if old @mode is :choosing
+      or (old @round).outcome() is not none
+      or (old self).is_watching() {
     identical(self, old self)
   } else {
     @mode is :playing
   }
 
-  if @mode is :choosing or @game.outcome() is not none { return }
+  if @mode is :choosing or @round.outcome() is not none { return }
   if edit @pilot is :player(flight, _) {
     spec before = flight
-    flight.record(@game.scene.frame, move)
+    flight.record(@round.eye.frame, move)
 
     // The frames so far replay as they did, so the new move is all that has to be accounted for.
-    proof flights.past_is_kept(before, flight, @entries[@chosen].card.value, @game.scene.frame)
-    @game.make_move(move)
+    proof flights.past_is_kept(before, flight, @entries[@chosen].card.value, @round.eye.frame)
+    @round.make_move(move)
     @mode = :playing
   }
 }
 
 pub fn App.pause(edit self) {
   // **A pause leaves the whole round as it was,** down to the bird's heading and flaps.
-  claim identical(@game, old @game)
+  claim identical(@round, old @round)
   claim if old @mode is :playing { @mode is :paused(true) } else { @mode == old @mode }
 
   if @mode is :playing { @mode = :paused(true) }
@@ -275,7 +277,7 @@ pub fn App.toggle_pause(edit self) {
   claim (@mode is :paused(_)) == (old @mode is :ready | :playing)
   claim has_begun(@mode) == has_begun(old @mode)
   claim (@mode is :choosing) == (old @mode is :choosing)
-  claim identical(@game, old @game)
+  claim identical(@round, old @round)
 
   @mode = match @mode {
     :choosing => :choosing
@@ -292,11 +294,11 @@ pub fn App.advance(edit self) {
   // **Otherwise exactly one frame of the round is played,** so all that it claims holds here too.
   // A replay makes its moves first.
   claim if old @mode is :playing and not @is_watching() {
-    identical(@game, (old @game).one_frame_later())
+    identical(@round, (old @round).one_frame_later())
   }
 
-  claim if old @mode is :playing and (old @game).outcome() is none {
-    is_next_frame(old @game.scene, @game.scene, @game.dial)
+  claim if old @mode is :playing and (old @round).outcome() is none {
+    is_next_frame(old @round.eye, @round.eye, @round.dial)
   } else {
     identical(self, old self)
   }
@@ -313,21 +315,21 @@ pub fn App.advance(edit self) {
   }
 
   // **A win always leaves the card with a flight that's at least as good.**
-  claim if (old @game).outcome() is none and @game.outcome() == :won and not @is_watching() {
+  claim if (old @round).outcome() is none and @round.outcome() == :won and not @is_watching() {
     @entries[@chosen].best is some(win)
-      and win.twists >= @game.twists
+      and win.twists >= @round.twists
       and if @chosen >= 6 { @saving == :due(@chosen - 6) }
   }
 
-  if @mode is not :playing or @game.outcome() is not none { return }
-  @pilot.play_frame(edit @game)
-  if @game.outcome() == :won { @keep_win() }
+  if @mode is not :playing or @round.outcome() is not none { return }
+  @pilot.play_frame(edit @round)
+  if @round.outcome() == :won { @keep_win() }
 }
 
 // Offers the player's flight to its card, and asks for a save if the card is the player's own.
 fn App.keep_win(edit self) {
-  proved require @mode is :playing and @game.outcome() == :won
-  proved require if @pilot is :player(flight, _) { flight.wins(@card(), @game.twists) }
+  proved require @mode is :playing and @round.outcome() == :won
+  proved require if @pilot is :player(flight, _) { flight.wins(@card(), @round.twists) }
 
   :player(flight, _) = @pilot else return
   @entries[@chosen].offer(flight)
@@ -340,8 +342,8 @@ pub fn App.finish_saving(edit self, failure: Text?) {
 
 // The stars that this round has earned.
 pub fn App.stars(self) -> Stars {
-  if @game.outcome() != :won { return 0 }
-  stars_for_win(@game.twists, @card().twists)
+  if @round.outcome() != :won { return 0 }
+  stars_for_win(@round.twists, @card().twists)
 }
 
 // **The ghost makes no difference to my round, my stars or my flight.** Two games that differ only
@@ -362,7 +364,7 @@ pub fn ghost_is_harmless(take one: App, take other: App, move: Move?) -> ProofOn
 }
 
 spec fn is_same_but_for_ghost(one: App, other: App) -> Bool {
-  identical(one.game, other.game)
+  identical(one.round, other.round)
     and identical(one.pilot.without_ghost(), other.pilot.without_ghost())
     and identical(one.entries, other.entries)
     and one.chosen == other.chosen

@@ -7,7 +7,7 @@ fn cross(edit state: App, after_frames: Int = 0) {
   state.make_move(:steer(:stop))
   for _ in 0..after_frames { state.advance() }
   state.make_move(:steer(:head(:right)))
-  while state.game.outcome() is none { state.advance() }
+  while state.round.outcome() is none { state.advance() }
 }
 
 fn all_stars(state: App) -> List<Stars> { state.entries.map(entry => entry.stars()) }
@@ -15,12 +15,12 @@ fn all_stars(state: App) -> List<Stars> { state.entries.map(entry => entry.stars
 test "a worse win doesn't replace a better one, and nor does an equal one or a loss" {
   var state = gap_game()
   cross(edit state)
-  expect (state.game.scene.frame, state.game.twists) == (34, 688)
+  expect (state.round.eye.frame, state.round.twists) == (34, 688)
   best = copy state.entries[6].best
   (wait, frame, twists, stars) =
     each((10, 44, 508, 2), (16, 50, 400, 2), (1, 34, 688, 3), (50, 73, 0, 0))
   cross(edit state, wait)
-  expect (state.game.scene.frame, state.game.twists, state.stars()) == (frame, twists, stars)
+  expect (state.round.eye.frame, state.round.twists, state.stars()) == (frame, twists, stars)
   expect state.entries[6].best == best and all_stars(state) == [0, 0, 0, 0, 0, 0, 3]
 }
 
@@ -53,9 +53,9 @@ fn undergo(edit state: App, event: Event) -> List<Round> {
   match event {
     :move(move) => state.make_move(move)
     :frames(count) => for _ in 0..count {
-      before = copy state.game.scene.frame
+      before = copy state.round.eye.frame
       state.advance()
-      if state.game.scene.frame > before { flown.push(state.game) }
+      if state.round.eye.frame > before { flown.push(state.round) }
     }
     :pause_key => state.toggle_pause()
     :interruption => state.pause()
@@ -75,9 +75,9 @@ test "a flight replays frame for frame, whatever pauses were taken" (
 
   :player(flight, _) = state.pilot else panic("it's watching")
   var replayed = state.card().start()
-  for game in flown {
+  for round in flown {
     flight.play_frame(edit replayed)
-    expect replayed == game
+    expect replayed == round
   }
 }
 
@@ -108,7 +108,7 @@ test "the ghost is where W has the bird, and my round goes as it does without on
     if event is :retry { path = watched_path(racing) }
     if event is :ghost_key { is_on = not is_on }
     expect racing.ghost_in_sight().map(ghost => ghost.cell())
-      == if is_on { path.get(racing.game.scene.frame) } else { none }
+      == if is_on { path.get(racing.round.eye.frame) } else { none }
     expect App { ..racing, pilot: racing.pilot.without_ghost(), wants_ghost: false } == alone
   }
 }
@@ -128,7 +128,7 @@ test "neither a move nor the pause key starts a round behind the menu" {
   state.make_move(:spin(:faster))
   state.toggle_pause()
   state.advance()
-  expect state.mode is :choosing and state.game.scene.frame == 0 and state.game.dial == 2
+  expect state.mode is :choosing and state.round.eye.frame == 0 and state.round.dial == 2
 }
 
 test "another card can only be chosen from the menu" {

@@ -89,26 +89,26 @@ pub fn Bird.fly(edit self, before: Eye, now: Eye) -> Mishap? {
   none
 }
 
-pub spec fn has_entered_only_clear_cells(trail: [Cell], scene: Eye) -> Bool {
-  every at in 1..trail.size { not scene.is_solid(trail[at]) }
+pub spec fn has_entered_only_clear_cells(trail: [Cell], eye: Eye) -> Bool {
+  every at in 1..trail.size { not eye.is_solid(trail[at]) }
 }
 
 // A bird only falls from the bottom row, and is only caged with something solid on it and in every
 // cell beside it.
-pub spec fn can_befall(mishap: Mishap, cell: Cell, scene: Eye) -> Bool {
+pub spec fn can_befall(mishap: Mishap, cell: Cell, eye: Eye) -> Bool {
   match mishap {
     :fell => cell.y == rows - 1
-    :caged => scene.is_solid(cell) and every other: Cell {
-      if are_adjacent(cell, other) { scene.is_solid(other) }
+    :caged => eye.is_solid(cell) and every other: Cell {
+      if are_adjacent(cell, other) { eye.is_solid(other) }
     }
   }
 }
 
-pub fn Bird.is_perched(self, scene: Eye) -> Bool { @perch(scene) is not :clear }
+pub fn Bird.is_perched(self, eye: Eye) -> Bool { @perch(eye) is not :clear }
 
-fn Bird.perch(self, scene: Eye) -> Look {
+fn Bird.perch(self, eye: Eye) -> Look {
   below = @cell().neighbor(:down) else return :clear
-  scene.look(below)
+  eye.look(below)
 }
 
 // Steps aside from a picture that has landed on the bird. It prefers a cell that was already clear,
@@ -138,25 +138,25 @@ fn Bird.start_flap(edit self) {
 }
 
 // A bird on foot hops up a step that's one cell high.
-fn Bird.move_forward(edit self, scene: Eye) {
+fn Bird.move_forward(edit self, eye: Eye) {
   forward: Direction = match @facing {
     :left => :left
     :right => :right
   }
 
-  if @step(forward, scene) or not @is_perched(scene) { return }
+  if @step(forward, eye) or not @is_perched(eye) { return }
   above = @cell().neighbor(:up) else return
-  if is_open(above, forward, scene) and @step(:up, scene) { _ = @step(forward, scene) }
+  if is_open(above, forward, eye) and @step(:up, eye) { _ = @step(forward, eye) }
 }
 
 // This is the only way that the bird moves. Returns false if something is in the way.
-fn Bird.step(edit self, direction: Direction, scene: Eye) -> Bool {
+fn Bird.step(edit self, direction: Direction, eye: Eye) -> Bool {
   next = @cell().neighbor(direction) else return false
-  if scene.is_solid(next) { return false }
+  if eye.is_solid(next) { return false }
   @trail.push(next)
   true
 }
 
-fn is_open(from: Cell, direction: Direction, scene: Eye) -> Bool {
-  from.neighbor(direction) is some(next) and not scene.is_solid(next)
+fn is_open(from: Cell, direction: Direction, eye: Eye) -> Bool {
+  from.neighbor(direction) is some(next) and not eye.is_solid(next)
 }

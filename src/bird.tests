@@ -3,75 +3,75 @@ import ./grid
 import ./samples { pictures_with }
 
 // A bird on a card, with no seeds or string.
-data Trial { scene: Eye, flier: Bird }
+data Trial { eye: Eye, bird: Bird }
 
 fn start(corner: [Str], x: Int, y: Int, spin: Spin = 2) -> Trial {
-  Trial { scene: Eye.new(pictures_with(corner), spin), flier: Bird.new(Cell { x, y }) }
+  Trial { eye: Eye.new(pictures_with(corner), spin), bird: Bird.new(Cell { x, y }) }
 }
 
 // Stops at the first mishap.
 fn Trial.run(edit self, frames: Int) -> Mishap? {
   for _ in 0..frames {
-    before = copy @scene
-    @scene.advance(@scene.spin())
-    if @flier.fly(before, @scene) is some(mishap) { return mishap }
+    before = copy @eye
+    @eye.advance(@eye.spin())
+    if @bird.fly(before, @eye) is some(mishap) { return mishap }
   }
 
   none
 }
 
-fn Trial.place(self) -> (Int, Int) { (@flier.cell().x, @flier.cell().y) }
+fn Trial.place(self) -> (Int, Int) { (@bird.cell().x, @bird.cell().y) }
 
 const low_perch: List<Text> = ["", "", "", "", "", "", "", "", "", "="]
 
 test "it walks a cell at each turn until it's stopped or blocked" {
   var trial = start(["......#", "=======."], 0, 0)
-  trial.flier.obey(:head(:right))
+  trial.bird.obey(:head(:right))
   expect trial.run(4) is none and trial.place() == (2, 0)
-  trial.flier.obey(:stop)
+  trial.bird.obey(:stop)
   expect trial.run(4) is none and trial.place() == (2, 0)
-  trial.flier.obey(:head(:right))
+  trial.bird.obey(:head(:right))
   expect trial.run(20) is none and trial.place() == (5, 0)
-  trial.flier.obey(:head(:left))
+  trial.bird.obey(:head(:left))
   expect trial.run(20) is none and trial.place() == (0, 0)
 }
 
 test "it hops up a step of one cell, but not of two" {
   var trial = start(["", "....=", "....=", "..===", "====="], 0, 3)
-  trial.flier.obey(:head(:right))
+  trial.bird.obey(:head(:right))
   expect trial.run(20) is none and trial.place() == (3, 2)
 }
 
 test "a flap lifts it two cells, and landing gives the flap back" {
   var trial = start(low_perch, 0, 8)
-  trial.flier.obey(:flap)
-  expect trial.run(5) is none and trial.place() == (0, 6) and trial.flier.flaps == 2
-  expect trial.run(3) is none and trial.place() == (0, 8) and trial.flier.flaps == 3
+  trial.bird.obey(:flap)
+  expect trial.run(5) is none and trial.place() == (0, 6) and trial.bird.flaps == 2
+  expect trial.run(3) is none and trial.place() == (0, 8) and trial.bird.flaps == 3
 }
 
 test "a perch that's about to vanish gives no flaps back" {
   (spin, flaps) = each((2, 2), (10, 3))
   var trial = start(["", "", "", "....>"], 4, 2, spin)
-  trial.flier.obey(:flap)
-  expect trial.run(8) is none and trial.flier.is_perched(trial.scene)
-  expect trial.flier.flaps == flaps
+  trial.bird.obey(:flap)
+  expect trial.run(8) is none and trial.bird.is_perched(trial.eye)
+  expect trial.bird.flaps == flaps
 }
 
 test "a held key gets the full lift from three flaps, and no more" {
   var trial = start(low_perch, 0, 8), highest = 8
   for _ in 0..12 {
-    trial.flier.obey(:flap)
+    trial.bird.obey(:flap)
     expect trial.run(1) is none
-    highest = min(highest, trial.flier.cell().y)
+    highest = min(highest, trial.bird.cell().y)
   }
 
-  expect highest == 2 and trial.flier.flaps == 0
+  expect highest == 2 and trial.bird.flaps == 0
 }
 
 test "it walks over a bridge of smeared twigs, which isn't there at a slow spin" {
   spin = each(2, 10)
   var trial = start(["", "=<<<<<<<<<<<<="], 0, 0, spin)
-  trial.flier.obey(:head(:right))
+  trial.bird.obey(:head(:right))
   _ = trial.run(26)
   expect (trial.place() == (13, 0)) == (spin == 10)
 }
@@ -79,7 +79,7 @@ test "it walks over a bridge of smeared twigs, which isn't there at a slow spin"
 test "it gets through sliding bars, unless they're smeared into a wall" {
   spin = each(2, 10)
   var trial = start(["..v..#", "..v..#", "======"], 0, 1, spin)
-  trial.flier.obey(:head(:right))
+  trial.bird.obey(:head(:right))
   expect trial.run(40) is none and trial.place() == if spin == 2 { (4, 1) } else { (1, 1) }
 }
 
@@ -90,8 +90,8 @@ test "a rising twig lifts it" {
 
 test "a sweeping bar pushes it along, even if it faces the bar" {
   var trial = start(["}}}}}}}}", "========"], 1, 0)
-  trial.flier.obey(:head(:left))
-  trial.flier.obey(:stop)
+  trial.bird.obey(:head(:left))
+  trial.bird.obey(:stop)
   expect trial.run(9) is none and trial.place() == (5, 0)
 }
 
@@ -106,11 +106,11 @@ test "against a wall, it slips past a thin bar, and is caged by a smeared one" {
 fn caught_by_iron(corner: [Str], heading: Heading) -> (Int, Int) {
   before = Eye.new(pictures_with([]), 2)
   now = Eye.new(pictures_with(corner), 2)
-  var flier = Bird.new(Cell { x: 1, y: 1 })
-  flier.obey(:head(heading))
-  flier.obey(:stop)
-  expect flier.fly(before, now) is none
-  (flier.cell().x, flier.cell().y)
+  var bird = Bird.new(Cell { x: 1, y: 1 })
+  bird.obey(:head(heading))
+  bird.obey(:stop)
+  expect bird.fly(before, now) is none
+  (bird.cell().x, bird.cell().y)
 }
 
 test "a picture pushes it up, or else forward, back or down" {
@@ -125,8 +125,8 @@ test "a picture pushes it up, or else forward, back or down" {
 
 test "the rim stops it at the top and on the right" {
   var trial = start(["", "", "=".repeat(grid.columns)], 36, 1)
-  trial.flier.obey(:head(:right))
-  trial.flier.obey(:flap)
+  trial.bird.obey(:head(:right))
+  trial.bird.obey(:flap)
   expect trial.run(4) is none and trial.place() == (37, 0)
   expect trial.run(20) is none and trial.place() == (37, 1)
 }

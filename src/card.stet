@@ -7,6 +7,6 @@ pub data Card { name: Text, hint: Text, spin: Spin, twists: Size, layout: Layout
 
 pub fn Card.start(self) -> Round { Round.new(@layout, @spin, @twists) }
 
-pub spec fn Card.is_at_start(self, game: Round) -> Bool {
-  is_start_of(game, @layout, @spin, @twists)
+pub spec fn Card.is_at_start(self, round: Round) -> Bool {
+  is_start_of(round, @layout, @spin, @twists)
 }

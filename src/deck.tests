@@ -13,11 +13,11 @@ type Step = spin(Spin) | go(Int, Int)
 type Pause = Int where 0 <= it < 24
 
 // A round, and the keys that would play it, as they're typed before each frame.
-data Recording { game: Round, keys: List<Text> = [], typed: Text = "" }
+data Recording { round: Round, keys: List<Text> = [], typed: Text = "" }
 
 fn Recording.make_move(edit self, move: Move) {
   @typed.add(key_for(move))
-  @game.make_move(move)
+  @round.make_move(move)
 }
 
 table key_for(move: Move) -> Str {
@@ -31,11 +31,11 @@ table key_for(move: Move) -> Str {
 
 fn Recording.advance(edit self) {
   @keys.push(replace(edit @typed, ""))
-  @game.advance()
+  @round.advance()
 }
 
 fn follow(card: Card, steps: [Step], pause: Pause) -> Recording {
-  var played = Recording { game: card.start() }
+  var played = Recording { round: card.start() }
   for step in steps {
     match step {
       :spin(spin) => {
@@ -51,9 +51,9 @@ fn follow(card: Card, steps: [Step], pause: Pause) -> Recording {
 }
 
 fn Recording.set_spin(edit self, spin: Spin) {
-  while @game.scene.spin() != spin and @game.outcome() is none {
-    if @game.dial != spin {
-      @make_move(:spin(if @game.dial < spin { :faster } else { :slower }))
+  while @round.eye.spin() != spin and @round.outcome() is none {
+    if @round.dial != spin {
+      @make_move(:spin(if @round.dial < spin { :faster } else { :slower }))
     }
 
     @advance()
@@ -61,8 +61,8 @@ fn Recording.set_spin(edit self, spin: Spin) {
 }
 
 fn Recording.go_to(edit self, x: Int, y: Int) {
-  while @game.outcome() is none {
-    here = copy @game.flier.cell()
+  while @round.outcome() is none {
+    here = copy @round.bird.cell()
     if here.x == x and here.y == y { return }
     steering: Command = if here.x < x {
       :head(:right)
@@ -73,7 +73,7 @@ fn Recording.go_to(edit self, x: Int, y: Int) {
     }
 
     @make_move(:steer(steering))
-    if here.y > y and not @game.flier.is_rising() { @make_move(:steer(:flap)) }
+    if here.y > y and not @round.bird.is_rising() { @make_move(:steer(:flap)) }
     @advance()
   }
 }
@@ -82,11 +82,11 @@ fn Recording.go_to(edit self, x: Int, y: Int) {
 test "every card can be won with a third of its string to spare, whenever the player moves" {
   card = cards[each(0..cards.size)]
   steps = walkthrough(card)
-  expect stars_for_win(follow(card, steps, 0).game.twists, card.twists) == 3
+  expect stars_for_win(follow(card, steps, 0).round.twists, card.twists) == 3
   for pause in 0..24 {
-    game = follow(card, steps, pause).game
-    expect (pause, game.seeds, game.last_setback) == (pause, [], none)
-    expect game.twists * 3 >= card.twists
+    round = follow(card, steps, pause).round
+    expect (pause, round.seeds, round.last_setback) == (pause, [], none)
+    expect round.twists * 3 >= card.twists
   }
 }
 
@@ -97,8 +97,8 @@ test "every card can be won from the keyboard, and is in full sight all the way"
   for keys in played.keys { screen = watcher.press(keys) }
   expect screen.contains("★★★  Every seed is gathered.") and not screen.contains("○")
   expect screen.contains("The bird is free!") == (index == cards.size - 1)
-  expect watcher.player.state.game.twists == played.game.twists
-  expect watcher.player.state.entries[index].best?.twists == played.game.twists
+  expect watcher.player.state.round.twists == played.round.twists
+  expect watcher.player.state.entries[index].best?.twists == played.round.twists
   expect watcher.player.press("m").contains("{cards[index].name.pad_end(21)} ★★★")
 }
 
@@ -107,12 +107,12 @@ test "each of the six shows its flight just as it was flown" {
   var player = keyboard.at_card(index), flown = List<Round>()
   for keys in follow(cards[index], walkthrough(cards[index]), 0).keys {
     _ = player.press(keys, 1)
-    flown.push(player.state.game)
+    flown.push(player.state.round)
   }
 
   _ = player.press("mw")
-  for game in flown {
-    expect player.press("", 1).contains("Watching") and player.state.game == game
+  for round in flown {
+    expect player.press("", 1).contains("Watching") and player.state.round == round
   }
 
   expect player.press(keyboard.enter).contains("{cards[index].name.pad_end(21)} ★★★")
@@ -124,14 +124,14 @@ fn route_without_spins(card: Card) -> List<Step> {
 
 test "on the first two cards, the route needs a change of spin" {
   card = cards[each(0, 1)]
-  expect follow(card, route_without_spins(card), 0).game.outcome() != :won
+  expect follow(card, route_without_spins(card), 0).round.outcome() != :won
 }
 
 test "on the other cards, no one spin will do for the route" {
   card = cards[each(2..cards.size)]
   for spin in 2..=16 by 2 {
     steps = [Step.spin(spin)] + route_without_spins(card)
-    expect (spin, follow(card, steps, 0).game.outcome()) != (spin, :won)
+    expect (spin, follow(card, steps, 0).round.outcome()) != (spin, :won)
   }
 }
 

@@ -22,10 +22,10 @@ pub spec fn is_kept_or_beaten(before: Win?, now: Win?) -> Bool {
 }
 
 // The round is one of the frames of this card's best flight.
-pub spec fn Entry.is_showing(self, flight: Flight, game: Round) -> Bool {
+pub spec fn Entry.is_showing(self, flight: Flight, round: Round) -> Bool {
   @best is some(win)
     and win.flight.value == flight
-    and identical(flight.round_at(@card.value, game.scene.frame), game)
+    and identical(flight.round_at(@card.value, round.eye.frame), round)
 }
 
 pub fn Entry.new(take card: Card) -> Entry { Entry { card: Frozen.of(card), best: none } }

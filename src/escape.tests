@@ -13,10 +13,10 @@ test "Escape pauses a round that I'm flying, and opens the menu once it's over" 
   var player = at_menu(gap_game())
   _ = player.press(enter + right_arrow, 10)
   paused = player.press(escape)
-  expect paused.contains("Paused. Press P to go on.") and player.state.game.flier.cell().x + 1 == 8
+  expect paused.contains("Paused. Press P to go on.") and player.state.round.bird.cell().x + 1 == 8
   expect player.press(escape, 5) == paused
   expect player.press("p", 24).contains("Every seed is gathered.")
-  expect (player.state.game.scene.frame, player.state.game.twists) == (34, 688)
+  expect (player.state.round.eye.frame, player.state.round.twists) == (34, 688)
   expect player.press(escape).contains("Enter play")
 }
 

@@ -24,15 +24,15 @@ pub fn Flight.record(edit self, frame: Size, move: Move) {
 }
 
 // Makes the moves that are due, and plays the round's next frame.
-pub fn Flight.play_frame(self, edit game: Round) {
-  claim identical(after_frame(after_moves(old game, @due_at(old game.scene.frame))), game)
-  claim if (old game).outcome() is none { is_next_frame(old game.scene, game.scene, game.dial) }
+pub fn Flight.play_frame(self, edit round: Round) {
+  claim identical(after_frame(after_moves(old round, @due_at(old round.eye.frame))), round)
+  claim if (old round).outcome() is none { is_next_frame(old round.eye, round.eye, round.dial) }
 
-  if @moves.get(game.scene.frame) is some(due) {
-    for move in due { game.make_move(move) }
+  if @moves.get(round.eye.frame) is some(due) {
+    for move in due { round.make_move(move) }
   }
 
-  game.advance()
+  round.advance()
 }
 
 // Returns the string that's left if this flight wins the card, and none if it doesn't.
@@ -42,21 +42,21 @@ pub fn Flight.twists_left(self, card: Card) -> Size? {
     if @wins(card, twists) { result == twists }
   }
 
-  var game = card.start()
-  while game.outcome() is none {
-    invariant identical(@round_at(card, game.scene.frame), game)
+  var round = card.start()
+  while round.outcome() is none {
+    invariant identical(@round_at(card, round.eye.frame), round)
 
-    @play_frame(edit game)
+    @play_frame(edit round)
   }
 
   prove every frame: Size {
-    if @round_at(card, frame) is some(end) and end.outcome() is not none { identical(end, game) }
+    if @round_at(card, frame) is some(end) and end.outcome() is not none { identical(end, round) }
   } by {
-    stays_ended(self, card, frame, game.scene.frame)
-    stays_ended(self, card, game.scene.frame, frame)
+    stays_ended(self, card, frame, round.eye.frame)
+    stays_ended(self, card, round.eye.frame, frame)
   }
 
-  if game.outcome() == :won { game.twists } else { none }
+  if round.outcome() == :won { round.twists } else { none }
 }
 
 // Whether this flight wins the card, and the challenger doesn't win it with more string left.
@@ -94,32 +94,32 @@ pub spec fn Flight.round_at(self, card: Card, frame: Int) -> Round? {
 }
 
 // The round is just where this flight has brought it, and the flight goes no further.
-pub spec fn Flight.is_record_of(self, card: Card, game: Round) -> Bool {
-  frame = game.scene.frame
+pub spec fn Flight.is_record_of(self, card: Card, round: Round) -> Bool {
+  frame = round.eye.frame
   @moves.size <= frame + 1
     and @round_at(card, frame) is some(shown)
-    and is_same_moment(shown, game)
-    and identical(after_moves(shown, @due_at(frame)), game)
+    and is_same_moment(shown, round)
+    and identical(after_moves(shown, @due_at(frame)), round)
 }
 
 pub spec fn Flight.due_at(self, frame: Int) -> [Move] {
   if 0 <= frame < @moves.size { @moves[frame] } else { [] }
 }
 
-spec fn after_moves(game: Round, moves: [Move]) -> Round? {
-  last = moves.last() else return game
-  after_move(try after_moves(game, moves[..moves.size - 1]), last)
+spec fn after_moves(round: Round, moves: [Move]) -> Round? {
+  last = moves.last() else return round
+  after_move(try after_moves(round, moves[..moves.size - 1]), last)
 }
 
 fn at_start(card: Card) -> Round? { card.start() }
 
-fn after_move(game: Round, move: Move) -> Round? {
-  var later = copy game
+fn after_move(round: Round, move: Move) -> Round? {
+  var later = copy round
   later.make_move(move)
   later
 }
 
-fn after_frame(game: Round?) -> Round? { (try game).one_frame_later() }
+fn after_frame(round: Round?) -> Round? { (try round).one_frame_later() }
 
 proof fn stays_ended(flight: Flight, card: Card, frame: Int, later: Int) {
   claim if 0 <= frame <= later

@@ -28,7 +28,7 @@ test "the ghost is off until G, and then flies ahead of a slower round, which it
 
   alone = copy player.state
   waiting = player.press("r")
-  expect player.press(each("g", "G"), 20) == waiting and player.state.game.twists == 1300
+  expect player.press(each("g", "G"), 20) == waiting and player.state.round.twists == 1300
   expect bird_and_ghost(player.press(down_arrow, 10)) == (3, 8)
   expect bird_and_ghost(player.press(right_arrow, 10)) == (8, 13)
   ghost_wins = player.press("", 14)
@@ -36,8 +36,8 @@ test "the ghost is off until G, and then flies ahead of a slower round, which it
   expect ghost_wins.contains("Seeds ○") and ghost_wins.contains("Walk right.")
   expect ghost(player.press("", 1)) is none
   expect player.press("", 9).contains("★★☆  Every seed is gathered.")
-  expect (player.state.game.scene.frame, player.state.game.twists) == (44, 508)
-  expect player.state.game == alone.game and player.state.entries == alone.entries
+  expect (player.state.round.eye.frame, player.state.round.twists) == (44, 508)
+  expect player.state.round == alone.round and player.state.entries == alone.entries
 }
 
 test "G shows and hides the ghost in a pause, and doesn't end it" {
@@ -55,7 +55,7 @@ test "a ghost that I beat stays where it was, and the next round races my new fl
   var player = in_round(gap_game(slow_flight))
   expect bird_and_ghost(player.press("g{right_arrow}", 10)) == (8, 3)
   won = player.press("", 24)
-  expect won.contains("★★★  Every seed is gathered.") and player.state.game.twists == 688
+  expect won.contains("★★★  Every seed is gathered.") and player.state.round.twists == 688
   expect ghost(won) == 15 and player.press("", 20) == won
   expect ghost(player.press("g")) is none and player.press("g") == won
   expect ghost(player.press("r{down_arrow}", 10)) == 8
@@ -112,7 +112,7 @@ test "the ghost stops when my string runs out" {
   _ = player.press("gzzzz{right_arrow}", 16)
   unwound = player.press(right_arrow, 60)
   expect unwound.contains("The string has unwound")
-  expect ghost(unwound) == 3 + (player.state.game.scene.frame - 30) / 2
+  expect ghost(unwound) == 3 + (player.state.round.eye.frame - 30) / 2
 }
 
 test "G does nothing in a terminal that's too small, or from a long freeze" {

@@ -44,11 +44,11 @@ pub fn Onlooker.look_away(edit self, frames: Int) {
 }
 
 fn Onlooker.look(edit self) -> Text {
-  frame_before = @player.state.game.scene.frame
+  frame_before = @player.state.round.eye.frame
   screen = @player.render()
-  ghost = @ghost_path.get(@player.state.game.scene.frame)
-  sights = read_card(screen, @player.state.card().layout.pictures, @player.state.game, ghost)
-  if @player.state.game.scene.frame == frame_before and @seen.last() is some(last) {
+  ghost = @ghost_path.get(@player.state.round.eye.frame)
+  sights = read_card(screen, @player.state.card().layout.pictures, @player.state.round, ghost)
+  if @player.state.round.eye.frame == frame_before and @seen.last() is some(last) {
     expect sights == last
   } else {
     @seen.push(sights)
@@ -77,12 +77,12 @@ fn halves_of(run: Run) -> List<Half> {
   run.text.char_list().map(glyph => Half { glyph, style: run.style })
 }
 
-fn read_card(screen: Frame, pictures: Pictures, game: Round, ghost: Cell?) -> List<Sight> {
+fn read_card(screen: Frame, pictures: Pictures, round: Round, ghost: Cell?) -> List<Sight> {
   lines = screen.runs().map(runs => runs.flat_map(halves_of))
   rim_row = lines.find_where(line => line.any(half => half.glyph == '╭')) else panic("no rim")
   rim_column = lines[rim_row].find_where(half => half.glyph == '╭') else panic("no rim")
   spin = screen.text().count("▮")
-  lingering = List.filled_by(spin, age => game.scene.frame - age)
+  lingering = List.filled_by(spin, age => round.eye.frame - age)
 
   var sights = List<Sight>()
   for y in 0..rows {
@@ -90,7 +90,7 @@ fn read_card(screen: Frame, pictures: Pictures, game: Round, ghost: Cell?) -> Li
       cell = Cell { x, y }
       line = lines[rim_row + 1 + y]
       column = rim_column + 1 + 2 * x
-      sight = read_tile(line[column], line[column + 1], cell, game, ghost)
+      sight = read_tile(line[column], line[column + 1], cell, round, ghost)
       expect (cell, sight is not :clear)
         == (cell, lingering.any(shown => pictures.shows(shown, cell)))
       sights.push(sight)
@@ -101,7 +101,7 @@ fn read_card(screen: Frame, pictures: Pictures, game: Round, ghost: Cell?) -> Li
 }
 
 // Only the bird, the ghost, the nest and the seeds may be drawn on the card, each in its own cell.
-fn read_tile(left: Half, right: Half, cell: Cell, game: Round, ghost: Cell?) -> Sight {
+fn read_tile(left: Half, right: Half, cell: Cell, round: Round, ghost: Cell?) -> Sight {
   sight: Sight = match right.glyph {
     '█' | '▓' | '║' => :solid
     '░' => :warned
@@ -114,18 +114,18 @@ fn read_tile(left: Half, right: Half, cell: Cell, game: Round, ghost: Cell?) -> 
     if sight is :clear { expect half.style.background == paper }
   }
 
-  if cell == game.flier.cell() {
+  if cell == round.bird.cell() {
     expect (left.glyph, right.glyph) is ('◄', '◆' | '▲' | '▼') | ('◆' | '▲' | '▼', '►')
-  } else if cell == ghost and not game.seeds.has(cell) {
+  } else if cell == ghost and not round.seeds.has(cell) {
     expect if sight is :clear {
       (left.glyph, right.glyph) is ('◁', '◇') | ('◇', '▷')
     } else {
       left.glyph == '◇'
     }
-  } else if cell == game.nest {
+  } else if cell == round.nest {
     expect "{left.glyph}{right.glyph}" == `\/`
   } else {
-    expect (cell, left.glyph) == (cell, if game.seeds.has(cell) { '●' } else { right.glyph })
+    expect (cell, left.glyph) == (cell, if round.seeds.has(cell) { '●' } else { right.glyph })
     if sight is :clear { expect (cell, right.glyph) == (cell, ' ') }
   }
 

@@ -27,13 +27,13 @@ pub fn draw(edit screen: Frame, state: App) {
   if state.is_watching() { put_centered(edit screen, 0, watching_label) }
   put_at_right(edit screen, 0, seed_gauge(state))
   draw_rim(edit screen)
-  tiles.draw(edit screen, 1, card_top, state.game, state.ghost_in_sight())
+  tiles.draw(edit screen, 1, card_top, state.round, state.ghost_in_sight())
   if state.saving is :failed(reason) {
     notice = Run { text: " The flight couldn't be saved: {reason}. ", style: bad_news }
     put_centered(edit screen, card_top + rows, notice)
   }
 
-  screen.put_row(1, gauge_row, spin_gauge(state.game) + flap_gauge(state.game))
+  screen.put_row(1, gauge_row, spin_gauge(state.round) + flap_gauge(state.round))
   put_at_right(edit screen, gauge_row, string_gauge(state))
   put_centered(edit screen, gauge_row + 1, message(state))
   put_centered(edit screen, gauge_row + 2, Run {
@@ -60,29 +60,29 @@ fn draw_rim(edit screen: Frame) {
 }
 
 fn seed_gauge(state: App) -> List<Run> {
-  left = state.game.seeds.size
+  left = state.round.seeds.size
   gathered = state.card().layout.seeds.size - left
   [Run { text: "Seeds " }] + pips(gathered, left, "●", "○", Style { color: :yellow })
 }
 
 // There's a pip for each lingering picture, and a mark where the spin is heading.
-fn spin_gauge(game: Round) -> List<Run> {
-  spin = game.scene.spin()
-  target = if game.dial == spin { "" } else { "→{game.dial}" }
+fn spin_gauge(round: Round) -> List<Run> {
+  spin = round.eye.spin()
+  target = if round.dial == spin { "" } else { "→{round.dial}" }
   [Run { text: "Spin " }]
     + pips(spin, max_spin - spin, "▮", "·", Style { color: :magenta })
     + [Run { text: " {spin}{target}".pad_end(8) }]
 }
 
-fn flap_gauge(game: Round) -> List<Run> {
-  flaps = game.flier.flaps
+fn flap_gauge(round: Round) -> List<Run> {
+  flaps = round.bird.flaps
   [Run { text: "Flaps " }] + pips(flaps, max_flaps - flaps, "▲", "·", Style { color: :cyan })
 }
 
 // The twisted part of the string shrinks, and the time is how long it would last at this spin.
 fn string_gauge(state: App) -> List<Run> {
-  twisted = (state.game.twists * string_gauge_width).ceil_div(state.card().twists)
-  time = round.frame_time * state.game.frames_left()
+  twisted = (state.round.twists * string_gauge_width).ceil_div(state.card().twists)
+  time = round.frame_time * state.round.frames_left()
   style = if time <= low_string_time { Style { color: :red, bold: true } } else { plain }
   [Run { text: "String " }]
     + pips(twisted, string_gauge_width - twisted, "§", "─", style)
@@ -97,8 +97,8 @@ fn pips(full: Int, empty: Int, full_glyph: Str, empty_glyph: Str, style: Style) 
 }
 
 fn message(state: App) -> Run {
-  game = state.game
-  if game.outcome() is some(outcome) {
+  round = state.round
+  if round.outcome() is some(outcome) {
     return match outcome {
       :won => Run { text: win_notice(state), style: good_news }
       :unwound => Run {
@@ -112,8 +112,8 @@ fn message(state: App) -> Run {
     return Run { text: "Paused. Press P to go on.", style: strong }
   }
 
-  if game.last_setback is some(setback)
-      and game.scene.frame - setback.frame < setback_notice_frames {
+  if round.last_setback is some(setback)
+      and round.eye.frame - setback.frame < setback_notice_frames {
     return Run { text: mishap_notice(setback.mishap), style: bad_news }
   }
 

@@ -21,14 +21,14 @@ test "every card is in full sight while it waits, is paused, and runs out of str
   expect watcher.press("x").contains(deck.cards[index].hint)
   expect watcher.press("p").contains("Paused")
   _ = watcher.press("p")
-  while watcher.player.state.game.frames_left() > 3 { watcher.look_away(1) }
+  while watcher.player.state.round.frames_left() > 3 { watcher.look_away(1) }
   expect watcher.press("", 3).contains("The string has unwound")
 }
 
 test "the card is in full sight when the bird has fallen" {
   var watcher = watch_card(0)
   _ = watcher.press(right_arrow)
-  while watcher.player.state.game.last_setback is none { watcher.look_away(1) }
+  while watcher.player.state.round.last_setback is none { watcher.look_away(1) }
   expect watcher.press("").contains("You fell off the card")
 }
 
@@ -39,13 +39,13 @@ test "the card is in full sight when a rising twig, smeared into a pillar, has c
 }
 
 test "the card is in full sight when a save has failed, and while its flight is watched" {
-  var flier = Onlooker { player: keyboard.in_round(gap_game()) }
-  _ = flier.press(right_arrow, 34)
-  flier.player.state.finish_saving("the disk is full")
-  expect flier.press("").contains("The flight couldn't be saved: the disk is full.")
+  var onlooker = Onlooker { player: keyboard.in_round(gap_game()) }
+  _ = onlooker.press(right_arrow, 34)
+  onlooker.player.state.finish_saving("the disk is full")
+  expect onlooker.press("").contains("The flight couldn't be saved: the disk is full.")
 
-  _ = flier.player.press("mw")
-  var watcher = Onlooker { player: flier.player }
+  _ = onlooker.player.press("mw")
+  var watcher = Onlooker { player: onlooker.player }
   last = watcher.press("", 34)
   expect last.contains("Watching") and last.contains("Every seed is gathered.")
 }

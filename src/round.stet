@@ -29,8 +29,9 @@ pub type Outcome = won | unwound
 pub data Setback { mishap: Mishap, frame: Size }
 
 pub type Round {
-  pub readonly scene: Eye,
-  pub readonly flier: Bird,
+  // What lingers of the card's pictures, and so is solid.
+  pub readonly eye: Eye,
+  pub readonly bird: Bird,
   pub readonly nest: Cell,
   // The seeds that haven't been gathered yet.
   pub readonly seeds: List<Cell>,
@@ -39,17 +40,17 @@ pub type Round {
   pub readonly dial: Spin,
   pub readonly last_setback: Setback? = none,
 }
-  claim is_sheltered(@scene.pictures.value, @nest)
+  claim is_sheltered(@eye.pictures.value, @nest)
   // **The bird is never inside anything solid.**
-  claim not @scene.is_solid(@flier.cell())
-  claim if @last_setback is some(setback) { setback.frame <= @scene.frame }
+  claim not @eye.is_solid(@bird.cell())
+  claim if @last_setback is some(setback) { setback.frame <= @eye.frame }
   // **Nothing happens between frames,** whatever keys are pressed.
   claim every method except [advance] { is_same_moment(old self, self) }
 
 // Only what the player has asked for may differ.
 pub spec fn is_same_moment(before: Round, now: Round) -> Bool {
-  identical(now.scene, before.scene)
-    and now.flier.trail == before.flier.trail
+  identical(now.eye, before.eye)
+    and now.bird.trail == before.bird.trail
     and now.nest == before.nest
     and now.seeds == before.seeds
     and now.twists == before.twists
@@ -60,8 +61,8 @@ pub fn Round.new(layout: Layout, spin: Spin, twists: Size) -> Round {
   claim is_start_of(result, layout, spin, twists)
 
   Round {
-    scene: Eye.new(layout.pictures, spin),
-    flier: Bird.new(layout.nest),
+    eye: Eye.new(layout.pictures, spin),
+    bird: Bird.new(layout.nest),
     nest: layout.nest,
     seeds: layout.seeds,
     twists,
@@ -69,16 +70,16 @@ pub fn Round.new(layout: Layout, spin: Spin, twists: Size) -> Round {
   }
 }
 
-pub spec fn is_start_of(game: Round, layout: Layout, spin: Spin, twists: Size) -> Bool {
-  identical(game.scene.pictures.value, layout.pictures)
-    and game.scene.frame == 0
-    and every settled in game.scene.spins { settled == spin }
-    and game.dial == spin
-    and game.nest == layout.nest
-    and game.flier.trail == [layout.nest]
-    and game.seeds == layout.seeds
-    and game.twists == twists
-    and game.last_setback is none
+pub spec fn is_start_of(round: Round, layout: Layout, spin: Spin, twists: Size) -> Bool {
+  identical(round.eye.pictures.value, layout.pictures)
+    and round.eye.frame == 0
+    and every settled in round.eye.spins { settled == spin }
+    and round.dial == spin
+    and round.nest == layout.nest
+    and round.bird.trail == [layout.nest]
+    and round.seeds == layout.seeds
+    and round.twists == twists
+    and round.last_setback is none
 }
 
 // A last seed that's reached on the last twist still counts.
@@ -90,12 +91,12 @@ pub fn Round.outcome(self) -> Outcome? {
 }
 
 // How many more frames the string would last at the present spin.
-pub fn Round.frames_left(self) -> Int { @twists.ceil_div(twists_per_frame + @scene.spin()) }
+pub fn Round.frames_left(self) -> Int { @twists.ceil_div(twists_per_frame + @eye.spin()) }
 
 pub fn Round.command(edit self, command: Command) {
   claim @dial == old @dial
 
-  @flier.obey(command)
+  @bird.obey(command)
 }
 
 pub fn Round.turn_dial(edit self, notch: Notch) {
@@ -121,61 +122,55 @@ pub fn Round.advance(edit self) {
 
   // A frame costs just what README.md says, so no slip can end a round early.
   claim if (old self).outcome() is none {
-    @twists == max(old @twists - 8 - @scene.spin() - if @mishap_now() is none { 0 } else { 400 }, 0)
+    @twists == max(old @twists - 8 - @eye.spin() - if @mishap_now() is none { 0 } else { 400 }, 0)
   }
 
   // **The scene moves on by one frame,** on the same card, with its spin following the dial.
-  claim if (old self).outcome() is none { is_next_frame(old @scene, @scene, old @dial) }
+  claim if (old self).outcome() is none { is_next_frame(old @eye, @eye, old @dial) }
   claim @dial == old @dial
 
   // **Nothing vanishes that wasn't in the warning shade.**
   claim every cell: Cell {
-    if (old @scene).is_solid(cell) and not @scene.is_solid(cell) {
-      (old @scene).look(cell) is :vanishing
-    }
+    if (old @eye).is_solid(cell) and not @eye.is_solid(cell) { (old @eye).look(cell) is :vanishing }
   }
 
   // **The bird goes on from where it was, through clear cells,** unless a real mishap, which the
   // player is told of, sends it to the nest.
   claim if (old self).outcome() is none {
     if @mishap_now() is some(mishap) {
-      can_befall(mishap, old @flier.cell(), @scene) and @flier.trail == [@nest]
+      can_befall(mishap, old @bird.cell(), @eye) and @bird.trail == [@nest]
     } else {
-      @flier.trail[0] == old @flier.cell() and has_entered_only_clear_cells(@flier.trail, @scene)
+      @bird.trail[0] == old @bird.cell() and has_entered_only_clear_cells(@bird.trail, @eye)
     }
   }
 
-  claim if (old self).outcome() is none { @flier.trail.size <= 5 }
+  claim if (old self).outcome() is none { @bird.trail.size <= 5 }
   claim @nest == old @nest
 
   // **A seed is gathered exactly when the bird reaches it,** and it stays gathered.
   claim if (old self).outcome() is none {
     every cell: Cell {
-      @seeds.has(cell) == ((old @seeds).has(cell) and not can_peck(@flier, @scene, cell))
+      @seeds.has(cell) == ((old @seeds).has(cell) and not can_peck(@bird, @eye, cell))
     }
   }
 
   if @outcome() is not none { return }
-  before = copy @scene
-  @scene.advance(@dial)
-  var used = twists_per_frame + @scene.spin()
-  if @flier.fly(before, @scene) is some(mishap) {
-    @flier = Bird.new(@nest)
-    @last_setback = Setback { mishap, frame: @scene.frame }
+  before = copy @eye
+  @eye.advance(@dial)
+  var used = twists_per_frame + @eye.spin()
+  if @bird.fly(before, @eye) is some(mishap) {
+    @bird = Bird.new(@nest)
+    @last_setback = Setback { mishap, frame: @eye.frame }
     used += twists_per_mishap
   }
 
-  @seeds.retain(seed => not can_peck(@flier, @scene, seed))
+  @seeds.retain(seed => not can_peck(@bird, @eye, seed))
   @twists = max(@twists - used, 0)
 }
 
 // The mishap in the frame that has just been played, if there was one.
 spec fn Round.mishap_now(self) -> Mishap? {
-  if @last_setback is some(setback) and setback.frame == @scene.frame {
-    setback.mishap
-  } else {
-    none
-  }
+  if @last_setback is some(setback) and setback.frame == @eye.frame { setback.mishap } else { none }
 }
 
 // This is for claims, which can't call a method that edits.
@@ -186,11 +181,11 @@ pub fn Round.one_frame_later(self) -> Round {
 }
 
 // The beak reaches one cell, since it's hard to stop on an exact one. It can't reach into a smear.
-fn can_peck(flier: Bird, scene: Eye, seed: Cell) -> Bool {
+fn can_peck(bird: Bird, eye: Eye, seed: Cell) -> Bool {
   claim result
-    == (not scene.is_solid(seed)
-      and any cell in flier.trail { cell == seed or are_adjacent(cell, seed) })
+    == (not eye.is_solid(seed)
+      and any cell in bird.trail { cell == seed or are_adjacent(cell, seed) })
 
-  flier.trail.any(cell => (cell.x - seed.x).abs() + (cell.y - seed.y).abs() <= 1)
-    and not scene.is_solid(seed)
+  bird.trail.any(cell => (cell.x - seed.x).abs() + (cell.y - seed.y).abs() <= 1)
+    and not eye.is_solid(seed)
 }

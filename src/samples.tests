@@ -84,10 +84,10 @@ pub fn gap_game(best: Flight? = none, file: Str = gap_card) -> App {
 // Where W has the bird after each number of frames, up to its win.
 pub fn watched_path(take state: App) -> List<Cell> {
   state.watch()
-  var path: List<Cell> = [state.game.flier.cell()]
-  while state.game.outcome() is none {
+  var path: List<Cell> = [state.round.bird.cell()]
+  while state.round.outcome() is none {
     state.advance()
-    path.push(state.game.flier.cell())
+    path.push(state.round.bird.cell())
   }
 
   path

@@ -7,8 +7,8 @@ import ./keyboard { down_arrow, enter, right_arrow }
 import ./main as program
 import ./samples { gap_card }
 
-pub fn with_gap_card(scene: fn()) {
-  scenarios.run(program.main, autostart: false, files: [("gap.card", gap_card)], scene)
+pub fn with_gap_card(steps: fn()) {
+  scenarios.run(program.main, autostart: false, files: [("gap.card", gap_card)], steps)
 }
 
 // One run of the game.

@@ -34,21 +34,21 @@ const bar_shades: [u8; 8] = [111, 69, 68, 61, 61, 60, 60, 60]
 
 data Ink { fill: Fill, style: Style }
 
-fn ink_at(scene: Eye, cell: Cell) -> Ink {
+fn ink_at(eye: Eye, cell: Cell) -> Ink {
   // **Anything solid is drawn,** and the warning shade is for just what's about to vanish.
-  claim (result.fill is not :air) == scene.is_solid(cell)
-  claim (result.fill is :warning) == (scene.look(cell) is :vanishing)
+  claim (result.fill is not :air) == eye.is_solid(cell)
+  claim (result.fill is :warning) == (eye.look(cell) is :vanishing)
   claim (result.style == warning_style) == (result.fill is :warning)
 
   // No shade is lost against its background, and the glyphs say the same without any color.
   claim result.style.color != result.style.background
-  claim (result.fill.glyph != " ") == scene.is_solid(cell)
-  claim (result.fill.glyph == "░") == (scene.look(cell) is :vanishing)
+  claim (result.fill.glyph != " ") == eye.is_solid(cell)
+  claim (result.fill.glyph == "░") == (eye.look(cell) is :vanishing)
 
-  match scene.look(cell) {
+  match eye.look(cell) {
     :clear => Ink { fill: :air, style: Style { background: paper } }
     :vanishing => Ink { fill: :warning, style: warning_style }
-    :lasting(side, _) if scene.pictures.rhythm(side, cell) == always_inked => fixture_ink(side)
+    :lasting(side, _) if eye.pictures.rhythm(side, cell) == always_inked => fixture_ink(side)
     :lasting(side, age) => smear_ink(side, age / 2)
   }
 }
@@ -76,34 +76,34 @@ fn smear_ink(side: Side, turns: Size) -> Ink {
 }
 
 // Draws the card with its top left corner at this column and row.
-pub fn draw(edit screen: Frame, left: Int, top: Int, game: Round, ghost: Bird? = none) {
+pub fn draw(edit screen: Frame, left: Int, top: Int, round: Round, ghost: Bird? = none) {
   for y in 0..rows {
     for x in 0..columns {
-      draw_tile(edit screen, left + 2 * x, top + y, game, ghost, Cell { x, y })
+      draw_tile(edit screen, left + 2 * x, top + y, round, ghost, Cell { x, y })
     }
   }
 }
 
-fn draw_tile(edit screen: Frame, column: Int, row: Int, game: Round, ghost: Bird?, cell: Cell) {
-  ink = ink_at(game.scene, cell)
+fn draw_tile(edit screen: Frame, column: Int, row: Int, round: Round, ghost: Bird?, cell: Cell) {
+  ink = ink_at(round.eye, cell)
   screen.put(column, row, ink.fill.glyph.repeat(2), ink.style)
 
   // The bird and its nest are never in a solid cell. A seed can be, so it covers only half of one.
-  if cell == game.flier.cell() {
-    screen.put(column, row, bird_glyphs(game.flier, game.scene), bird_style)
-  } else if ghost is some(rival) and cell == rival.cell() and not game.seeds.has(cell) {
+  if cell == round.bird.cell() {
+    screen.put(column, row, bird_glyphs(round.bird, round.eye), bird_style)
+  } else if ghost is some(rival) and cell == rival.cell() and not round.seeds.has(cell) {
     style = Style { color: ghost_color, background: ink.style.background }
     screen.put(column, row, ghost_glyphs(rival.facing, ink.fill), style)
-  } else if cell == game.nest {
+  } else if cell == round.nest {
     screen.put(column, row, `\/`, Style { color: :numbered(180), background: paper })
-  } else if game.seeds.has(cell) {
+  } else if round.seeds.has(cell) {
     screen.put(column, row, "●", Style { color: seed_color, background: ink.style.background })
   }
 }
 
-fn bird_glyphs(flier: Bird, scene: Eye) -> Text {
-  body = if flier.is_perched(scene) { "◆" } else if flier.is_rising() { "▲" } else { "▼" }
-  match flier.facing {
+fn bird_glyphs(bird: Bird, eye: Eye) -> Text {
+  body = if bird.is_perched(eye) { "◆" } else if bird.is_rising() { "▲" } else { "▼" }
+  match bird.facing {
     :left => "◄{body}"
     :right => "{body}►"
   }

@@ -8,19 +8,19 @@ import ./main
 import ./round { Notch }
 import ./samples { layout_with }
 
-fn drawn(game: Round, ghost: Bird? = none) -> Frame {
+fn drawn(round: Round, ghost: Bird? = none) -> Frame {
   var screen = Frame.new((width, rows))
-  draw(edit screen, 0, 0, game, ghost)
+  draw(edit screen, 0, 0, round, ghost)
   screen
 }
 
-fn top_line(game: Round, ghost: Bird? = none) -> Text {
-  drawn(game, ghost).text().lines()[0].trim_end()
+fn top_line(round: Round, ghost: Bird? = none) -> Text {
+  drawn(round, ghost).text().lines()[0].trim_end()
 }
 
 test "each kind of thing has a glyph of its own" {
-  game = Round.new(layout_with(["@o=#>>>>>>}}}}}}}}", "="]), 6, 100)
-  expect top_line(game) == "◆►● ████░░▓▓▓▓    ░░░░║║"
+  round = Round.new(layout_with(["@o=#>>>>>>}}}}}}}}", "="]), 6, 100)
+  expect top_line(round) == "◆►● ████░░▓▓▓▓    ░░░░║║"
 }
 
 test "a seed hides only half of a solid cell" {
@@ -29,11 +29,11 @@ test "a seed hides only half of a solid cell" {
 }
 
 test "the bird shows which way it faces, and leaves its nest behind" {
-  var game = Round.new(layout_with(["o..@", "===="]), 2, 100)
-  game.command(:head(:left))
-  game.advance()
-  game.advance()
-  expect top_line(game) == `●   ◄◆\/`
+  var round = Round.new(layout_with(["o..@", "===="]), 2, 100)
+  round.command(:head(:left))
+  round.advance()
+  round.advance()
+  expect top_line(round) == `●   ◄◆\/`
 }
 
 test "the ghost gives way to the bird and a seed, and hides only half of a solid cell" {
@@ -45,8 +45,8 @@ test "the ghost gives way to the bird and a seed, and hides only half of a solid
     (7, "◆►●     ░░▓▓▓▓◇▷  ░░░░║║"),
     (11, "◆►●     ░░▓▓▓▓    ░░░░◇║"),
   )
-  game = Round.new(layout_with(["@o..>>>>>>}}}}}}}}", "="]), 6, 100)
-  expect top_line(game, Bird.new(Cell { x, y: 0 })) == line
+  round = Round.new(layout_with(["@o..>>>>>>}}}}}}}}", "="]), 6, 100)
+  expect top_line(round, Bird.new(Cell { x, y: 0 })) == line
 }
 
 test "the ghost shows which way it faces" {
@@ -67,8 +67,8 @@ const busy_corner: List<Text> = [
 ]
 
 // The right half of each tile in the busy corner, as the player sees it.
-fn halves_on_screen(game: Round) -> List<Char> {
-  lines = drawn(game).text().lines().map(line => line.pad_end(width).char_list())
+fn halves_on_screen(round: Round) -> List<Char> {
+  lines = drawn(round).text().lines().map(line => line.pad_end(width).char_list())
   List.filled_by(14 * 5, at => lines[at / 14][at % 14 * 2 + 1])
 }
 
@@ -78,18 +78,18 @@ test "the screen shows the union of the last pictures, and warns before any of i
   actions: List<Action>,
 ) {
   layout = layout_with(busy_corner)
-  var game = Round.new(layout, first, 1_000_000), earlier = List<List<Char>>()
+  var round = Round.new(layout, first, 1_000_000), earlier = List<List<Char>>()
   for action in actions.first_items(30) {
     match action {
-      :steer(command) => game.command(command)
-      :spin(notch) => game.turn_dial(notch)
+      :steer(command) => round.command(command)
+      :spin(notch) => round.turn_dial(notch)
       :wait => {}
     }
 
     for _ in 0..2 {
-      game.advance()
-      frames = List.filled_by(game.scene.spin(), age => game.scene.frame - age)
-      halves = halves_on_screen(game)
+      round.advance()
+      frames = List.filled_by(round.eye.spin(), age => round.eye.frame - age)
+      halves = halves_on_screen(round)
       for at, half in halves {
         cell = Cell { x: at % 14, y: at / 14 }
         is_solid = frames.any(frame => layout.pictures.shows(frame, cell))
@@ -119,10 +119,10 @@ fn solid_inks() -> List<Ink> {
   var inks = List<Ink>()
   for card in deck.cards {
     for spin in min_spin..=max_spin {
-      scene = Eye.new(card.layout.pictures, spin)
+      eye = Eye.new(card.layout.pictures, spin)
       for y in 0..rows {
         for x in 0..columns {
-          if scene.is_solid(Cell { x, y }) { inks.push_unique(ink_at(scene, Cell { x, y })) }
+          if eye.is_solid(Cell { x, y }) { inks.push_unique(ink_at(eye, Cell { x, y })) }
         }
       }
     }

@@ -18,18 +18,18 @@ pub fn show(edit state: App, columns: Int, rows: Int, lag: Lag) {
   claim if columns < 78 or rows < 24 or lag.is_behind { App.advance never called }
 
   // **After a long freeze, the round is stopped before the next beat can move it.**
-  claim before App.advance(game) { ui.has_changed returned false or game.mode is not :playing }
+  claim before App.advance(app) { ui.has_changed returned false or app.mode is not :playing }
 
   // **Only M or R abandons a round that I'm flying.** These are App's three ways to leave one.
-  claim before App.open_menu(game) {
-    not game.is_player_mid_round() or is_letter_pressed('m') returned true
+  claim before App.open_menu(app) {
+    not app.is_player_mid_round() or is_letter_pressed('m') returned true
   }
 
-  claim before App.start_round(game) {
-    not game.is_player_mid_round() or is_letter_pressed('r') returned true
+  claim before App.start_round(app) {
+    not app.is_player_mid_round() or is_letter_pressed('r') returned true
   }
 
-  claim before App.watch(game) { not game.is_player_mid_round() }
+  claim before App.watch(app) { not app.is_player_mid_round() }
 
   if is_letter_pressed('q') { ui.quit() }
 

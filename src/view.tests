@@ -6,7 +6,7 @@ test "the toy waits for the first move" {
   first = player.screen()
   expect first.contains("1. The Passing Twig") and first.contains("Spin faster with X")
   expect player.press("", 20) == first
-  expect player.press(down_arrow, 3) != first and player.state.game.scene.frame == 3
+  expect player.press(down_arrow, 3) != first and player.state.round.eye.frame == 3
 }
 
 test "X speeds the card up until the twigs make a bridge, and Z slows it" {
@@ -29,7 +29,7 @@ test "the string's gauge turns red for its last ten seconds" {
   (frames_left, time, is_red) = each((101, "11s", false), (100, "10s", true), (1, " 1s", true))
   var player = at_card(0)
   _ = player.press(down_arrow)
-  while player.state.game.frames_left() > frames_left { player.state.advance() }
+  while player.state.round.frames_left() > frames_left { player.state.advance() }
   runs = player.render().runs().flat_map(row => row)
   for part in ["§", time] {
     run = runs.first_where(found => found.text.contains(part)) else panic("no {part}")
@@ -53,7 +53,7 @@ test "P pauses the game, with the card still in sight" {
   _ = player.press("x", 5)
   paused = player.press("p")
   expect paused.contains("Paused") and paused.contains("◆►") and player.press("", 20) == paused
-  expect not player.press("p", 1).contains("Paused") and player.state.game.scene.frame == 6
+  expect not player.press("p", 1).contains("Paused") and player.state.round.eye.frame == 6
 }
 
 test "P before the first move pauses, and the toy still waits for that move afterward" {
@@ -63,7 +63,7 @@ test "P before the first move pauses, and the toy still waits for that move afte
   paused = player.press("p", 40)
   expect paused.contains("Paused") and paused.contains(" 25s")
   expect player.press("p", 40) == first
-  expect not player.press("pz", 3).contains("Paused") and player.state.game.scene.frame == 3
+  expect not player.press("pz", 3).contains("Paused") and player.state.round.eye.frame == 3
 }
 
 test "the round ends when the string has unwound, and R or Enter winds it up again" {
@@ -81,8 +81,8 @@ test "a terminal that's too small for the whole card pauses the game" {
   player.resize(each((77, 24), (78, 23)))
   expect player.press("x", 20).contains("at least 78 by 24")
   player.resize((78, 24))
-  expect player.press("", 20).contains("Paused") and player.state.game.scene.frame == 5
-  expect player.state.game.dial == 4
+  expect player.press("", 20).contains("Paused") and player.state.round.eye.frame == 5
+  expect player.state.round.dial == 4
 }
 
 test "a frame that falls due before a shrunken terminal is redrawn isn't played" {
@@ -90,7 +90,7 @@ test "a frame that falls due before a shrunken terminal is redrawn isn't played"
   _ = player.press("x", 5)
   player.resize((78, 23))
   player.session.advance(frame_time)
-  expect player.screen().contains("at least 78 by 24") and player.state.game.scene.frame == 5
+  expect player.screen().contains("at least 78 by 24") and player.state.round.eye.frame == 5
 }
 
 test "shrinking the terminal pauses the game" with main {
@@ -215,13 +215,13 @@ fn check_against_model(events: [Event]) {
     undergo(edit player, event)
     model.follow(event)
     screen = player.screen()
-    expect player.state.game.scene.frame == model.frames
+    expect player.state.round.eye.frame == model.frames
     expect screen.contains("Paused")
       == (model.is_paused and not model.is_in_menu and not model.is_too_small)
     expect screen.contains("Enter play") == (model.is_in_menu and not model.is_too_small)
     if not model.is_in_menu {
       card = player.state.card()
-      expect player.state.game.twists == card.twists - model.frames * (8 + card.spin)
+      expect player.state.round.twists == card.twists - model.frames * (8 + card.spin)
     }
   }
 }
@@ -248,5 +248,5 @@ test "there are ten frames a second, however fast keys are pressed" {
   }
 
   _ = player.screen()
-  expect player.state.game.scene.frame == 10
+  expect player.state.round.eye.frame == 10
 }

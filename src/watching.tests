@@ -15,12 +15,12 @@ test "W shows the flight at normal speed, whatever moves are made, and Enter end
   expect first.contains("Watching") and first.contains("R start over")
   for frame in 1..=34 {
     screen = player.press("{left_arrow} z{enter}", 1)
-    expect player.state.game.scene.frame == frame
+    expect player.state.round.eye.frame == frame
     expect screen.contains("★★★  Every seed is gathered. Press Enter for the menu.")
       == (frame == 34)
   }
 
-  expect player.state.game.twists == 688
+  expect player.state.round.twists == 688
   expect player.press(enter).contains("Enter play")
   expect not player.press(enter, 5).contains("Watching") and player.state.mode is :ready
 }
@@ -49,8 +49,8 @@ test "a flight is paused as a round is, and only P sets it going" {
   player.resize((80, 24))
   paused = player.press(right_arrow, 10)
   expect paused.contains("Paused") and paused.contains("Watching")
-  expect player.state.game.scene.frame == 5
-  expect player.press("p", 29).contains("★★★") and player.state.game.twists == 688
+  expect player.state.round.eye.frame == 5
+  expect player.press("p", 29).contains("★★★") and player.state.round.twists == 688
 }
 
 test "watching takes no moves, comes back paused after Ctrl-Z, and saves nothing" with scenarios {
