@@ -3,17 +3,14 @@ import ./card { Card }
 import ./eye { Spin, max_spin, min_spin }
 import ./grid { Cell, columns, rows }
 import ./pictures { Side }
-import ./sketch { Flow, Stream, steps_per_revolution }
+import ./sketch { Flow, Mark, Stream, fixed_marks, holds_seed, is_nest, steps_per_revolution }
 
-const max_name_size = 21
+pub const max_name_size = 21
 const max_hint_size = 76
 const min_twists = 100
 const max_twists = 60_000
 const max_period = 48
 const max_seeds = 20
-
-// These mean the same on every card, so no stream can have one as its mark.
-const fixed_marks = ".=#@o"
 
 // `line` counts from 1, and is none if no line is to blame. A reason only repeats what's printable.
 pub data Mistake { line: Size?, reason: Text }
@@ -59,8 +56,14 @@ pub fn parse(contents: [u8]) -> Card {
     fail Mistake { line: none, reason: "the card has only {drawing.size} of its {rows} rows" }
   }
 
-  if count_marks(drawing, "@") == 0 { fail Mistake { line: none, reason: "the card has no nest" } }
-  if count_marks(drawing, "o*") == 0 { fail Mistake { line: none, reason: "the card has no seed" } }
+  if count_marks(drawing, is_nest) == 0 {
+    fail Mistake { line: none, reason: "the card has no nest" }
+  }
+
+  if count_marks(drawing, holds_seed) == 0 {
+    fail Mistake { line: none, reason: "the card has no seed" }
+  }
+
   layout = sketch.to_layout(drawing.join("\n"), settings.streams)
   Card { name, hint: settings.hint else "", spin, twists, layout }
 }
@@ -86,8 +89,10 @@ fn Settings.read(edit self, line: [u8]) {
 }
 
 fn Settings.add_stream(edit self, take stream: Stream) {
-  if @streams.any(other => other.marks == stream.marks and other.side == stream.side) {
-    fail Fault { reason: "`{stream.marks}` already has a stream on the {stream.side.name} side" }
+  if @streams.any(other => other.mark == stream.mark and other.side == stream.side) {
+    fail Fault {
+      reason: "`{Char(stream.mark)}` already has a stream on the {stream.side.name} side",
+    }
   }
 
   @streams.push(stream)
@@ -122,13 +127,10 @@ fn to_twists(value: Str) -> Size {
 }
 
 fn to_stream(value: Str) -> Stream {
-  [mark, side_name, flow_name, length_digits, period_digits] = value.words().list()
+  [mark_text, side_name, flow_name, length_digits, period_digits] = value.words().list()
     else fail Fault { reason: "expected `stream MARK SIDE FLOW LENGTH PERIOD`" }
 
-  if mark.size != 1 or fixed_marks.contains(mark) {
-    fail Fault { reason: "a stream's mark is one character, and isn't one of `{fixed_marks}`" }
-  }
-
+  mark = to_stream_mark(mark_text)
   side = Side.from_name(side_name) else fail Fault { reason: "a side is `garden` or `cage`" }
   flow = to_flow(flow_name)
   period = number_in(period_digits, 2, max_period)
@@ -139,7 +141,14 @@ fn to_stream(value: Str) -> Stream {
     fail Fault { reason: "a wheel's period has to divide {steps_per_revolution}" }
   }
 
-  Stream { marks: mark, side, flow, length: u8(length), period: u8(period) }
+  Stream { mark, side, flow, length: u8(length), period: u8(period) }
+}
+
+fn to_stream_mark(word: Str) -> Mark {
+  if word.bytes is [mark] and not fixed_marks.has(mark) { return mark }
+  fail Fault {
+    reason: "a stream's mark is one character, and isn't one of `{fixed_marks.utf8_lossy()}`",
+  }
 }
 
 fn to_flow(word: Str) -> Flow {
@@ -176,18 +185,18 @@ fn add_row(edit drawing: List<Text>, line: [u8], streams: [Stream]) {
   }
 
   for x, mark in row.bytes {
-    if not fixed_marks.bytes.has(mark) and not streams.any(stream => stream.marks.bytes.has(mark)) {
+    if not fixed_marks.has(mark) and not streams.any(stream => stream.mark == mark) {
       fail Fault { reason: "no stream has the mark `{Char(mark)}` in column {x + 1}" }
     }
   }
 
   drawing.push(row)
-  if count_marks(drawing, "@") > 1 { fail Fault { reason: "a card has only one nest" } }
-  if count_marks(drawing, "o*") > max_seeds {
+  if count_marks(drawing, is_nest) > 1 { fail Fault { reason: "a card has only one nest" } }
+  if count_marks(drawing, holds_seed) > max_seeds {
     fail Fault { reason: "a card has at most {max_seeds} seeds" }
   }
 }
 
-fn count_marks(drawing: [Text], marks: Str) -> Int {
-  drawing.sum(row => row.bytes.count(mark => marks.bytes.has(mark)))
+fn count_marks(drawing: [Text], is_wanted: fn(Mark) -> Bool) -> Int {
+  drawing.sum(row => row.bytes.count(is_wanted))
 }

@@ -73,7 +73,7 @@ test "a line with a mistake is named, with the reason" {
     (3, "spin {each("7", "0", "18", "-2", "+2", "2 2", "two", "")}", "even number from 2 to 16"),
     (4, "string {each("99", "60001", "1e3", "9".repeat(30))}", "100 to 60000"),
     (5, "stream < garden left {each("2", "2 6 1")}", "expected `stream MARK"),
-    (5, "stream {each(".", "=", "#", "@", "o", "<<")} garden left 2 6", "mark"),
+    (5, "stream {each(".", "=", "#", "@", "o", "<<")} garden left 2 6", "isn't one of `.=#@o`"),
     (5, "stream < sky left 2 6", "side"),
     (5, "stream < garden {each("back", "around", "left:1,1")} 2 6", "flow"),
     (5, "stream < garden around:{each("0,1", "39,1", "1,0", "1,19", "1", "1,1,1")} 2 6", "hub"),

@@ -1,6 +1,7 @@
 // The first screen: the old toy, the rules in brief, and the cards to choose from.
 import extra/tui { Frame, Run, Style }
 import ./app { App }
+import ./card_file { max_name_size }
 import ./lettering { faint, plain, put_centered, star_text, strong }
 import ./pictures { Side }
 import ./tiles
@@ -60,7 +61,7 @@ fn draw_list(edit screen: Frame, state: App) {
     entry = state.entries[index]
     number = "{index + 1}".pad_start("{count}".size)
     rating = if state.is_draft(index) { "draft" } else { star_text(entry.stars()) }
-    line = " {number}. {entry.card.name.pad_end(21)} {rating} "
+    line = " {number}. {entry.card.name.pad_end(max_name_size)} {rating} "
     screen.put(list_left, list_top + row, line, Style { reverse: index == state.chosen })
   }
 

@@ -9,15 +9,18 @@ import ./round { Layout, Move }
 import ./sketch { Stream }
 
 // Twigs are marked by the way that they move, and so are bars: { and } sweep, and v slides down.
-// A w is a wheel with one spoke.
+// A * is a > with a seed, a + is both a > and a v, and a w is a wheel with one spoke.
 const streams: List<Stream> = [
-  Stream { marks: ">+*", side: :garden, flow: :right, length: 2, period: 6 },
-  Stream { marks: "<", side: :garden, flow: :left, length: 2, period: 6 },
-  Stream { marks: "^", side: :garden, flow: :up, length: 1, period: 6 },
-  Stream { marks: "\{", side: :cage, flow: :left, length: 1, period: 12 },
-  Stream { marks: "}", side: :cage, flow: :right, length: 1, period: 12 },
-  Stream { marks: "v+", side: :cage, flow: :down, length: 2, period: 6 },
-  Stream { marks: "w", side: :garden, flow: :around(Cell { x: 1, y: 1 }), length: 1, period: 48 },
+  Stream { mark: '>', side: :garden, flow: :right, length: 2, period: 6 },
+  Stream { mark: '+', side: :garden, flow: :right, length: 2, period: 6 },
+  Stream { mark: '*', side: :garden, flow: :right, length: 2, period: 6 },
+  Stream { mark: '<', side: :garden, flow: :left, length: 2, period: 6 },
+  Stream { mark: '^', side: :garden, flow: :up, length: 1, period: 6 },
+  Stream { mark: '{', side: :cage, flow: :left, length: 1, period: 12 },
+  Stream { mark: '}', side: :cage, flow: :right, length: 1, period: 12 },
+  Stream { mark: 'v', side: :cage, flow: :down, length: 2, period: 6 },
+  Stream { mark: '+', side: :cage, flow: :down, length: 2, period: 6 },
+  Stream { mark: 'w', side: :garden, flow: :around(Cell { x: 1, y: 1 }), length: 1, period: 48 },
 ]
 
 // Lays out a card with these lines in its top left corner, and nothing else.
