@@ -23,6 +23,7 @@ fn Pilot.ghost(self) -> read Ghost? {
   if self is :player(_, some(ghost)) { ghost } else { none }
 }
 
+// This is for claims and tests, which compare two pilots in all but their ghosts.
 fn Pilot.without_ghost(self) -> Pilot {
   if self is :player(flight, _) { :player(flight, none) } else { self }
 }
